@@ -1,0 +1,68 @@
+// Checks one of the sensor's packets, and unpacks its readings. Numbers are little-endian.
+//
+//   offset  size  field
+//        0     2  the marker, A5 5A
+//        2     8  the time of the first reading, in microseconds
+//       10     2  the microseconds from each reading to the next
+//       12     2  the angle of the first reading, in hundredths of a degree
+//       14     2  the angle of the last reading
+//       16    32  16 distances in millimeters, where 0 and FFFF mean that no echo came back
+//       48     4  the CRC-32 of all the bytes before it
+
+import crc
+import ./readings { Angle, Distance, Micros, Reading, full_turn, half_turn, max_time }
+
+export const packet_size = 52
+export const readings_per_packet = 16
+
+const marker: [u8; 2] = [0xa5, 0x5a]
+const distances_offset = 16
+const checksum_offset = 48
+const steps = readings_per_packet - 1
+
+// Hundredths of a degree per second. The limit is half a turn at one reading a microsecond.
+pub type SpinRate = Int where 0 <= it <= half_turn * 1_000_000 / steps
+
+pub data Packet { readings: List<Reading>, spin_rate: SpinRate }
+
+pub fn has_marker(frame: [u8]) -> Bool { frame.starts_with(marker) }
+
+// Returns none if the frame is damaged, or says something impossible.
+pub fn parse(frame: [u8]) -> Packet? {
+  require frame.size == packet_size
+
+  claim if result is some(packet) {
+    frame.le32(checksum_offset) == crc.crc32(0, frame[..checksum_offset])
+      and packet.readings.size == readings_per_packet
+  }
+
+  // A missing echo never becomes a distance, and a real one is kept as it was sent.
+  claim if result is some(packet) {
+    every i, reading in packet.readings {
+      frame.le16(16 + 2 * i) is some(sent)
+        and if reading.distance is some(mm) { mm == sent } else { sent == 0 or sent == 0xffff }
+    }
+  }
+
+  if not has_marker(frame) { return none }
+  if frame.le32(checksum_offset) != crc.crc32(0, frame[..checksum_offset]) { return none }
+
+  first_time = try Micros.of(try frame.le64(2))
+  interval = Int(try frame.le16(10))
+  first_angle = try Angle.of(try frame.le16(12))
+  last_angle = try Angle.of(try frame.le16(14))
+  if interval == 0 or first_time > max_time - steps * interval { return none }
+
+  // Half a turn forward can't be told from a step backward, which would scatter the readings
+  // around the whole circle.
+  span = (last_angle - first_angle).floor_mod(full_turn)
+  if span >= half_turn { return none }
+
+  readings = List.filled_by(readings_per_packet, i => Reading {
+    time: first_time + i * interval,
+    angle: (first_angle + span * i / steps) % full_turn,
+    distance: Distance.of(frame.le16(distances_offset + 2 * i) else panic("the frame is whole")),
+  })
+
+  Packet { readings, spin_rate: span * 1_000_000 / (steps * interval) }
+}

@@ -1,0 +1,22 @@
+// What the sensor measures, and the units that it measures in.
+
+export const full_turn = 36_000
+pub const half_turn = 18_000
+pub const max_time = 1 << 62
+
+// Microseconds on the clock that the sensor and the wheels share.
+pub type Micros = Int where 0 <= it <= max_time
+
+// Hundredths of a degree, counterclockwise from the sensor's zero mark when seen from above.
+pub type Angle = Int where 0 <= it < full_turn
+
+// Millimeters from the sensor's axis.
+pub type Distance = Int where 1 <= it < 0xffff
+
+// One shot of the laser, as the sensor reported it.
+pub data Reading {
+  time: Micros,
+  angle: Angle,
+  // This is none if no echo came back, which doesn't mean that nothing is there.
+  distance: Distance?,
+}
