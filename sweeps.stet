@@ -3,4 +3,4 @@
 
 must only panic explicitly
 
-import ./src/packets
+import ./src/stream

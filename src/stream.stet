@@ -1,0 +1,84 @@
+// Finds the packets in a stream of bytes that may be split anywhere, and may have noise in it.
+
+import ./packets { Packet, packet_size }
+
+// How healthy the serial line has been.
+pub data LineCounts {
+  good_packets: Size = 0,
+  // The times that a packet's marker was found, and what followed it was damaged or impossible.
+  bad_packets: Size = 0,
+  // The bytes that were part of no good packet.
+  skipped_bytes: Size = 0,
+}
+
+pub type Decoder {
+  // The last bytes of the stream, which are too few to judge yet.
+  pub readonly unread: List<u8> = [],
+  pub readonly counts: LineCounts = LineCounts {},
+}
+  claim @unread.size < packet_size
+
+pub fn Decoder.new() -> Decoder { Decoder {} }
+
+// Returns the packets that these bytes complete.
+pub fn Decoder.push(edit self, bytes: [u8]) -> List<Packet> {
+  claim result == packets_in(old @unread + bytes)
+  claim @unread == leftover(old @unread + bytes)
+
+  // Every byte is accounted for.
+  claim result.size * packet_size
+      + (@counts.skipped_bytes - old @counts.skipped_bytes)
+      + @unread.size
+    == old @unread.size + bytes.size
+
+  claim @counts.good_packets == old @counts.good_packets + result.size
+
+  @unread.extend(bytes)
+  var found = List<Packet>(), at = 0
+  while at <= @unread.size - packet_size {
+    invariant found + packets_in(@unread[at..]) == packets_in(@unread)
+    invariant leftover(@unread[at..]) == leftover(@unread)
+
+    frame = @unread[at..at + packet_size]
+    if packets.parse(frame) is some(packet) {
+      found.push(packet)
+      @counts.good_packets += 1
+      at += packet_size
+    } else {
+      // Only one byte is skipped, since a good packet may begin inside one that was cut short.
+      if packets.has_marker(frame) { @counts.bad_packets += 1 }
+      @counts.skipped_bytes += 1
+      at += 1
+    }
+  }
+
+  @unread.remove_range(0, at)
+  found
+}
+
+// The packets that a reader of the whole stream would find.
+pub spec fn packets_in(bytes: [u8]) -> [Packet] {
+  if bytes.size < packet_size { return [] }
+  packet = packets.parse(bytes[..packet_size]) else return packets_in(bytes[1..])
+  [packet] + packets_in(bytes[packet_size..])
+}
+
+spec fn leftover(bytes: [u8]) -> [u8] {
+  if bytes.size < packet_size { return bytes }
+  if packets.parse(bytes[..packet_size]) is none { return leftover(bytes[1..]) }
+  leftover(bytes[packet_size..])
+}
+
+// Two pushes do just what one push of all their bytes would.
+pub proof fn splitting_changes_nothing(first: [u8], second: [u8]) {
+  claim packets_in(first + second) == packets_in(first) + packets_in(leftover(first) + second)
+  claim leftover(first + second) == leftover(leftover(first) + second)
+
+  if first.size >= packet_size {
+    prove (first + second)[..packet_size] == first[..packet_size]
+    prove (first + second)[1..] == first[1..] + second
+    prove (first + second)[packet_size..] == first[packet_size..] + second
+    splitting_changes_nothing(first[1..], second)
+    splitting_changes_nothing(first[packet_size..], second)
+  }
+}
