@@ -3,4 +3,5 @@
 
 must only panic explicitly
 
+import ./src/revolutions
 import ./src/stream

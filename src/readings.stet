@@ -20,3 +20,6 @@ pub data Reading {
   // This is none if no echo came back, which doesn't mean that nothing is there.
   distance: Distance?,
 }
+
+// A length of time in microseconds, of up to a minute.
+pub type Interval = Int where 1 <= it <= 60_000_000
