@@ -5,3 +5,4 @@ must only panic explicitly
 
 import ./src/revolutions
 import ./src/stream
+import ./src/wheels

@@ -1,0 +1,25 @@
+// Describes the robot, and how far its data is trusted.
+
+import ./readings { Interval }
+
+// The ranges are far wider than any robot needs. They keep out zeros, NaNs and infinities.
+pub type Length = F64 where 0.000_001 <= it <= 100_000.0
+pub type TrackWidth = F64 where 1.0 <= it <= 100_000.0
+pub type Speed = F64 where 1.0 <= it <= 1_000_000.0
+
+// Lengths are in millimeters, times in microseconds, and angles in hundredths of a degree.
+pub data Settings {
+  // How far a wheel rolls forward when its count goes up by one.
+  millimeters_per_tick: Length,
+  // The distance between the two wheels.
+  track_width: TrackWidth,
+  // Wheel samples that are further apart than this don't cover the time between them.
+  max_wheel_gap: Interval = 100_000,
+  // A count that changes faster than this, in millimeters a second, was reset or misread.
+  max_wheel_speed: Speed = 5000.0,
+}
+
+// Returns the default settings for a robot with these wheels.
+export fn Settings.new(millimeters_per_tick: Length, track_width: TrackWidth) -> Settings {
+  Settings { millimeters_per_tick, track_width }
+}
