@@ -3,6 +3,5 @@
 
 must only panic explicitly
 
-import ./src/revolutions
+import ./src/motion
 import ./src/stream
-import ./src/wheels

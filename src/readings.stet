@@ -23,3 +23,5 @@ pub data Reading {
 
 // A length of time in microseconds, of up to a minute.
 pub type Interval = Int where 1 <= it <= 60_000_000
+
+pub fn to_radians(hundredths: Int) -> F64 { (F64(hundredths) / 100.0).to_radians() }

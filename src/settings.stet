@@ -1,10 +1,11 @@
 // Describes the robot, and how far its data is trusted.
 
-import ./readings { Interval }
+import ./readings { Angle, Interval }
 
 // The ranges are far wider than any robot needs. They keep out zeros, NaNs and infinities.
 pub type Length = F64 where 0.000_001 <= it <= 100_000.0
 pub type TrackWidth = F64 where 1.0 <= it <= 100_000.0
+pub type Offset = F64 where -100_000.0 <= it <= 100_000.0
 pub type Speed = F64 where 1.0 <= it <= 1_000_000.0
 
 // Lengths are in millimeters, times in microseconds, and angles in hundredths of a degree.
@@ -13,6 +14,11 @@ pub data Settings {
   millimeters_per_tick: Length,
   // The distance between the two wheels.
   track_width: TrackWidth,
+  // How far the sensor is ahead of the point midway between the wheels, and to its left.
+  sensor_forward: Offset = 0.0,
+  sensor_left: Offset = 0.0,
+  // Where the sensor's zero mark points, counterclockwise from straight ahead.
+  sensor_heading: Angle = 0,
   // Wheel samples that are further apart than this don't cover the time between them.
   max_wheel_gap: Interval = 100_000,
   // A count that changes faster than this, in millimeters a second, was reset or misread.
