@@ -4,4 +4,5 @@
 must only panic explicitly
 
 import ./src/motion
+import ./src/sectors
 import ./src/stream
