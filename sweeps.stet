@@ -3,6 +3,6 @@
 
 must only panic explicitly
 
+import ./src/blind
 import ./src/motion
-import ./src/sectors
 import ./src/stream
