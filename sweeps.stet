@@ -3,6 +3,5 @@
 
 must only panic explicitly
 
-import ./src/blind
-import ./src/motion
+import ./src/correction
 import ./src/stream

@@ -6,7 +6,7 @@ import ./readings { Interval, Micros, Reading, half_turn }
 // The readings of one sweep, before any correction.
 pub type Revolution { pub readonly readings: List<Reading> }
   claim @readings.size > 0
-  claim every i in 1..@readings.size { @readings[i - 1].time < @readings[i].time }
+  claim is_in_order(@readings)
 
 pub fn Revolution.start_time(self) -> Micros { @readings[0].time }
 pub fn Revolution.end_time(self) -> Micros { @readings[@readings.size - 1].time }
@@ -16,7 +16,7 @@ pub type Splitter {
   // The readings of the revolution that's under way.
   pub readonly open: List<Reading> = [],
 }
-  claim every i in 1..@open.size { @open[i - 1].time < @open[i].time }
+  claim is_in_order(@open)
 
 pub fn Splitter.new(max_sweep_time: Interval) -> Splitter { Splitter { max_sweep_time } }
 
@@ -59,4 +59,8 @@ fn Splitter.is_ended_by(self, reading: Reading, spin_rate: SpinRate) -> Bool {
   pause = Interval.of(elapsed) else return true
   expected_angle = previous.angle + spin_rate * pause / 1_000_000
   reading.angle < expected_angle - half_turn
+}
+
+spec fn is_in_order(readings: [Reading]) -> Bool {
+  every i in 0..readings.size, j in i + 1..readings.size { readings[i].time < readings[j].time }
 }

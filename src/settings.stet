@@ -23,6 +23,10 @@ pub data Settings {
   max_wheel_gap: Interval = 100_000,
   // A count that changes faster than this, in millimeters a second, was reset or misread.
   max_wheel_speed: Speed = 5000.0,
+  // Neighboring beams or echoes that are further apart than this have a blind sector between them.
+  max_angle_gap: Angle = 300,
+  // Blind sectors allow for obstacles that are at least this far from the sensor.
+  min_range: Length = 200.0,
 }
 
 // Returns the default settings for a robot with these wheels.

@@ -1,0 +1,181 @@
+// Turns a revolution into a finished sweep.
+
+import ./blind { Ray, RayBearing, blind_sectors }
+import ./motion { Pose, sensor_poses }
+import ./readings { Angle, Micros, Reading, full_turn, to_radians }
+import ./revolutions { Revolution }
+import ./sectors { Sector, covers }
+import ./settings { Settings }
+import ./wheels { Uncovered, WheelLog, is_covered }
+
+// An uncorrected sweep's points and blind sectors are just where the sensor reported them.
+pub type Correction = uncorrected(Uncovered) | corrected
+
+// An echo, in millimeters from the sensor. x is toward its zero mark, and y is to the left of that.
+pub data Point {
+  x: F64,
+  y: F64,
+  // The same place, as a direction and a distance.
+  angle: Angle,
+  distance: F64,
+  // The index of the reading that it came from.
+  reading: Size,
+}
+
+// One revolution. If it's corrected, it's as seen from where the sensor was at `end_time`.
+pub data Sweep {
+  start_time: Micros,
+  end_time: Micros,
+  correction: Correction,
+  // Every reading, with or without an echo, as the sensor reported it.
+  readings: List<Reading>,
+  // One point for each reading that has an echo, in the same order.
+  points: List<Point>,
+  // The directions about which nothing is known, in rising order. Never treat them as open.
+  blind: List<Sector>,
+}
+
+pub fn Sweep.of(revolution: Revolution, log: WheelLog, settings: Settings) -> Sweep {
+  claim result.readings == revolution.readings
+
+  claim if result.correction is :corrected {
+    every reading in result.readings {
+      is_covered(log.samples, reading.time, settings.max_wheel_gap)
+    }
+  }
+
+  claim is_honest(result, settings.max_angle_gap)
+
+  readings = revolution.readings
+  (start_time, end_time) = (revolution.start_time(), revolution.end_time())
+  samples = log.covering(start_time, end_time, settings) catch reason {
+    rays = readings.map(reported_ray)
+    unmoved = List.filled(rays.size, Pose {})
+    return assemble(revolution, :uncorrected(reason), unmoved, rays, settings)
+  }
+
+  poses = sensor_poses(revolution, samples, settings)
+  rays = List.filled_by(readings.size, i => moved_ray(readings[i], poses[i], settings.min_range))
+  assemble(revolution, :corrected, poses, rays, settings)
+}
+
+fn assemble(
+  revolution: Revolution,
+  correction: Correction,
+  poses: [Pose],
+  rays: [Ray],
+  settings: Settings,
+) -> Sweep {
+  proved require poses.size == rays.size == revolution.readings.size
+  proved require every i, ray in rays {
+    (ray.echo is none) == (revolution.readings[i].distance is none)
+  }
+
+  proved require if correction is :uncorrected(_) {
+    every i, ray in rays { ray.far == revolution.readings[i].angle }
+  }
+
+  claim result.readings == revolution.readings and result.correction == correction
+  claim is_honest(result, settings.max_angle_gap)
+
+  var points = List<Point>()
+  for i, reading in revolution.readings {
+    invariant every point in points {
+      point.reading < i and revolution.readings[point.reading].distance is not none
+    }
+
+    invariant points.size == revolution.readings[..i].count(each => each.distance is not none)
+    invariant every ray in rays[..i] {
+      if ray.echo is some(echo) {
+        any point in points { point.angle == echo.floor_mod(full_turn) }
+      }
+    }
+
+    if reading.distance is some(distance) and rays[i].echo is some(bearing) {
+      direction = to_radians(reading.angle) + poses[i].heading
+      x = poses[i].x + F64(distance) * direction.cos()
+      y = poses[i].y + F64(distance) * direction.sin()
+      points.push(Point {
+        x,
+        y,
+        angle: bearing.floor_mod(full_turn),
+        distance: x.hypot(y),
+        reading: i,
+      })
+    }
+  }
+
+  Sweep {
+    start_time: revolution.start_time(),
+    end_time: revolution.end_time(),
+    correction,
+    readings: revolution.readings,
+    points,
+    blind: blind_sectors(rays, settings.max_angle_gap),
+  }
+}
+
+fn reported_ray(reading: Reading) -> Ray {
+  angle = reading.angle
+  Ray { near: angle, far: angle, echo: if reading.distance is none { none } else { angle } }
+}
+
+// Returns how a beam that was fired from `pose` looks from the origin.
+fn moved_ray(reading: Reading, pose: Pose, min_range: F64) -> Ray {
+  claim (result.echo is none) == (reading.distance is none)
+
+  // Where the beam began, measured along it and to its left.
+  direction = to_radians(reading.angle) + pose.heading
+  along = pose.x * direction.cos() + pose.y * direction.sin()
+  beside = pose.y * direction.cos() - pose.x * direction.sin()
+
+  // The beam's near end is where it leaves the circle of `min_range` about the origin. If the
+  // sensor has moved further than that, the circle is widened to reach where it was.
+  near_along = max(min_range * min_range - beside * beside, along * along).sqrt()
+
+  Ray {
+    near: to_bearing(direction + beside.atan2(near_along)),
+    far: to_bearing(direction),
+    echo: reading.distance.map(
+      distance => to_bearing(direction + beside.atan2(along + F64(distance)))
+    ),
+  }
+}
+
+fn to_bearing(radians: F64) -> RayBearing {
+  (radians.to_degrees() * 100.0).round().to_int(-(1 << 60), 1 << 60)
+    else panic("the settings' ranges limit how far a robot can turn in one sweep")
+}
+
+// A missing echo isn't passed off as open space.
+pub spec fn is_honest(sweep: Sweep, max_gap: Int) -> Bool {
+  has_points_for_echoes(sweep)
+    and hides_missing_echoes(sweep)
+    and is_open_only_by_points(sweep, max_gap)
+}
+
+spec fn has_points_for_echoes(sweep: Sweep) -> Bool {
+  sweep.points.size == sweep.readings.count(reading => reading.distance is not none)
+    and every point in sweep.points {
+      sweep.readings.get(point.reading) is some(reading) and reading.distance is not none
+    }
+}
+
+spec fn hides_missing_echoes(sweep: Sweep) -> Bool {
+  every reading in sweep.readings {
+    if reading.distance is none {
+      if sweep.correction is :corrected {
+        sweep.blind.size > 0
+      } else {
+        covers(sweep.blind, reading.angle)
+      }
+    }
+  }
+}
+
+spec fn is_open_only_by_points(sweep: Sweep, max_gap: Int) -> Bool {
+  every angle in 0..full_turn {
+    covers(sweep.blind, angle)
+      or any point in sweep.points { (angle - point.angle).floor_mod(full_turn) <= max_gap }
+  }
+}

@@ -1,0 +1,79 @@
+import math { pi }
+import ./readings { Distance }
+import ./revolutions { Splitter }
+import ./sectors { is_in_sectors }
+import ./wheels { WheelSample }
+
+// A revolution with a reading at each degree, 100 microseconds apart.
+fn revolution(distance_at: fn(Int) -> Int?) -> Revolution {
+  var splitter = Splitter.new(1_000_000)
+  for degree in 0..360 {
+    distance = distance_at(degree).map(mm => Distance(mm))
+    _ = splitter.add(Reading { time: degree * 100, angle: degree * 100, distance }, 1_000_000)
+  }
+
+  splitter.finish() else panic("there are readings")
+}
+
+// Wheels that roll this many ticks by `end`, which by default is the revolution's last reading.
+fn rolling(left: i32, right: i32, end: Micros = 35_900) -> WheelLog {
+  var log = WheelLog.new()
+  log.add(WheelSample { time: 0, left: 0, right: 0 })
+  log.add(WheelSample { time: end, left, right })
+  log
+}
+
+const robot = Settings(1.0, 200.0)
+
+// With these wheels, each tick in opposite directions turns the robot by a degree.
+const spinner = Settings(pi / 1.8, 200.0)
+
+fn Point.is_at(self, x: F64, y: F64) -> Bool { (@x - x).hypot(@y - y) < 1e-6 }
+
+test "a parked robot's points stay where they were reported" {
+  sweep = Sweep.of(revolution(_ => 1000), rolling(0, 0), robot)
+  expect sweep.correction == :corrected and sweep.blind.is_empty()
+  expect sweep.start_time == 0 and sweep.end_time == 35_900
+  expect sweep.points[90].is_at(0.0, 1000.0)
+  expect sweep.points.all(point => point.angle == point.reading * 100)
+}
+
+test "a wall that the robot drove toward is nearer at the end" {
+  sweep = Sweep.of(revolution(_ => 1000), rolling(100, 100), robot)
+  expect sweep.points[0].is_at(900.0, 0.0) and sweep.points[0].distance.is_near(900.0, 1e-6)
+  expect sweep.points[359].distance.is_near(1000.0, 1e-6)
+}
+
+test "turning with the sensor overlaps the sweep, and turning against it leaves a blind sector" {
+  along = Sweep.of(revolution(_ => 1000), rolling(-20, 20), spinner)
+  expect along.points[0].angle == 34_000 and along.blind.is_empty()
+
+  against = Sweep.of(revolution(_ => 1000), rolling(20, -20), spinner)
+  expect against.blind == [Sector { first: 0, last: 2000 }, Sector { first: 35_900, last: 35_999 }]
+}
+
+test "wheel data that ends early leaves the whole sweep as it was reported" {
+  sweep = Sweep.of(revolution(_ => 1000), rolling(100, 100, end: 35_899), robot)
+  expect sweep.correction == :uncorrected(:wheels_end_early)
+  expect sweep.points[0].is_at(1000.0, 0.0)
+}
+
+test "a missing echo is a reading with no point, in a blind sector that turns with the rest" {
+  gappy = revolution(degree => if degree == 90 { none } else { 1000 })
+  uncorrected = Sweep.of(gappy, WheelLog.new(), robot)
+  expect uncorrected.readings.size == 360 and uncorrected.points.size == 359
+  expect uncorrected.points[90].reading == 91
+  expect uncorrected.blind == [Sector { first: 8900, last: 9100 }]
+
+  // 270 and 268 of the 359 steps of a 20 degree turn were still to come.
+  expect Sweep.of(gappy, rolling(-20, 20), spinner).blind == [Sector { first: 7396, last: 7607 }]
+}
+
+test "a black post is in a blind sector, however far along the beam it stood" {
+  gappy = revolution(degree => if degree == 90 { none } else { 3000 })
+  sweep = Sweep.of(gappy, rolling(150, 150), robot)
+  driven_since = 150.0 * 269.0 / 359.0
+  range = each(170.0, 500.0, 2900.0, 60_000.0)
+  expect is_in_sectors(sweep.blind, to_bearing(range.atan2(-driven_since)))
+  expect not is_in_sectors(sweep.blind, 8800) and not is_in_sectors(sweep.blind, 12_700)
+}
