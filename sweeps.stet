@@ -1,7 +1,154 @@
 // Assembles a spinning rangefinder's packets into sweeps, and straightens the smear that the
-// robot's own motion leaves in them.
+// robot's own motion leaves in them. The caller keeps the serial ports, and pushes what it reads.
 
 must only panic explicitly
 
-import ./src/correction
-import ./src/stream
+import ./src/correction { Sweep }
+import ./src/packets { Packet, SpinRate }
+import ./src/readings { Micros, Reading }
+import ./src/revolutions { Revolution, Splitter }
+import ./src/settings { Settings }
+import ./src/stream { Decoder, LineCounts, leftover, packets_in }
+import ./src/wheels { WheelLog, WheelSample }
+
+pub type BadWheelTime = out_of_range | repeated
+
+// A reading moves from `splitter` to `waiting` when its revolution ends, and from there to `ready`
+// when the wheel data has caught up with it, or has been given up on.
+pub type Builder {
+  settings: Settings,
+  decoder: Decoder = Decoder.new(),
+  splitter: Splitter,
+  waiting: List<Revolution> = [],
+  ready: List<Sweep> = [],
+  wheels: WheelLog = WheelLog.new(),
+  // The time of the latest reading.
+  sensor_time: Micros? = none,
+}
+
+// The readings that have arrived and haven't been handed over, oldest first.
+spec fn Builder.held(self) -> [Reading] {
+  readings_of(@ready) + @waiting.flat_map(revolution => revolution.readings) + @splitter.open
+}
+
+spec fn readings_of(sweeps: [Sweep]) -> [Reading] { sweeps.flat_map(sweep => sweep.readings) }
+
+export fn Builder.new(settings: Settings) -> Builder {
+  claim result.held().is_empty() and result.decoder.unread.is_empty()
+
+  Builder { settings, splitter: Splitter.new(settings.max_sweep_time) }
+}
+
+// Takes the next bytes from the sensor. They may begin and end anywhere in a packet.
+export fn Builder.push_bytes(edit self, bytes: [u8]) {
+  spec stream = old @decoder.unread + bytes
+  claim @held() == (old self).held() + packets_in(stream).flat_map(packet => packet.readings)
+  claim @decoder.unread == leftover(stream)
+
+  found = @decoder.push(bytes)
+  for at, packet in found {
+    invariant @held() == (old self).held() + found[..at].flat_map(each => each.readings)
+
+    @add_packet(packet)
+  }
+}
+
+// Takes the encoders' running counts at `time`, in microseconds on the sensor's clock. A time
+// that's negative, over 2^62 or the same as the last one is refused, and changes nothing.
+export fn Builder.push_wheels(edit self, time: Int, left: i32, right: i32) fails BadWheelTime {
+  claim @held() == (old self).held() and @decoder.unread == old @decoder.unread
+  claim if fails { identical(self, old self) }
+
+  sample = WheelSample { time: Micros.of(time) else fail :out_of_range, left, right }
+  if @wheels.latest_time() is some(latest) {
+    if time == latest { fail :repeated }
+    if time < latest { @restart_clock() }
+  }
+
+  @wheels.add(sample)
+  @release_due()
+  @wheels.forget_before(time - @settings.max_sweep_time - @settings.max_lag)
+}
+
+// Hands over the sweeps that are ready, oldest first. They're kept until you call this.
+export fn Builder.take_sweeps(edit self) -> List<Sweep> {
+  claim readings_of(result) + @held() == (old self).held()
+  claim @ready.is_empty() and @decoder.unread == old @decoder.unread
+
+  replace(edit @ready, [])
+}
+
+// Makes every reading so far ready, without waiting for its revolution to end or for more wheel
+// data. Call it when the sensor stops or goes quiet. You can go on pushing afterward.
+export fn Builder.flush(edit self) {
+  claim readings_of(@ready) == (old self).held() and @held() == (old self).held()
+  claim @decoder.unread == old @decoder.unread
+
+  if @splitter.finish() is some(revolution) { @waiting.push(revolution) }
+  @release(@waiting.size)
+}
+
+export fn Builder.line_counts(self) -> LineCounts { @decoder.counts }
+
+fn Builder.add_packet(edit self, packet: Packet) {
+  claim @held() == (old self).held() + packet.readings and @decoder.unread == old @decoder.unread
+
+  for at, reading in packet.readings {
+    invariant @held() == (old self).held() + packet.readings[..at]
+
+    @add_reading(reading, packet.spin_rate)
+  }
+
+  @release_due()
+}
+
+fn Builder.add_reading(edit self, reading: Reading, spin_rate: SpinRate) {
+  claim @held() == (old self).held() + [reading] and @decoder.unread == old @decoder.unread
+
+  if @sensor_time is some(latest) and reading.time < latest {
+    @flush()
+    @restart_clock()
+  }
+
+  @sensor_time = reading.time
+  if @splitter.add(reading, spin_rate) is some(revolution) { @waiting.push(revolution) }
+}
+
+// Once a clock has gone back, a time no longer means what it did. So what's waiting is settled with
+// the wheel samples so far, and nothing later is corrected with them.
+fn Builder.restart_clock(edit self) {
+  claim @held() == (old self).held() and @decoder.unread == old @decoder.unread
+  claim @wheels.samples.is_empty()
+
+  @release(@waiting.size)
+  @wheels = WheelLog.new()
+}
+
+fn Builder.release_due(edit self) {
+  claim @held() == (old self).held() and @decoder.unread == old @decoder.unread
+
+  @release(@waiting.find_where(revolution => not @is_due(revolution)) else @waiting.size)
+}
+
+fn Builder.is_due(self, revolution: Revolution) -> Bool {
+  end = revolution.end_time()
+  have_wheels_caught_up = @wheels.latest_time() is some(latest) and latest >= end
+  have_wheels_caught_up or (@sensor_time is some(now) and now - end > @settings.max_lag)
+}
+
+// Makes sweeps of the oldest `count` revolutions that are waiting.
+fn Builder.release(edit self, count: Size) {
+  proved require count <= @waiting.size
+  claim @held() == (old self).held() and @waiting.size == old @waiting.size - count
+  claim identical(self, Builder { ..old self, waiting: @waiting, ready: @ready })
+
+  released = @waiting[..count].map(revolution => Sweep.of(revolution, @wheels, @settings))
+  proof flat_map_same(
+    released,
+    sweep => sweep.readings,
+    @waiting[..count],
+    revolution => revolution.readings,
+  )
+  @ready.append(released)
+  @waiting.remove_range(0, count)
+}

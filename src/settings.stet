@@ -19,6 +19,10 @@ pub data Settings {
   sensor_left: Offset = 0.0,
   // Where the sensor's zero mark points, counterclockwise from straight ahead.
   sensor_heading: Angle = 0,
+  // A sweep is ended after this long, even if the sensor hasn't come round to zero.
+  max_sweep_time: Interval = 1_000_000,
+  // How far behind the sensor's bytes the wheel samples may be pushed, or how far ahead.
+  max_lag: Interval = 250_000,
   // Wheel samples that are further apart than this don't cover the time between them.
   max_wheel_gap: Interval = 100_000,
   // A count that changes faster than this, in millimeters a second, was reset or misread.

@@ -12,7 +12,6 @@ pub data LineCounts {
 }
 
 pub type Decoder {
-  // The last bytes of the stream, which are too few to judge yet.
   pub readonly unread: List<u8> = [],
   pub readonly counts: LineCounts = LineCounts {},
 }
@@ -63,7 +62,8 @@ pub spec fn packets_in(bytes: [u8]) -> [Packet] {
   [packet] + packets_in(bytes[packet_size..])
 }
 
-spec fn leftover(bytes: [u8]) -> [u8] {
+// The bytes at the end of the stream that are too few to judge yet.
+pub spec fn leftover(bytes: [u8]) -> [u8] {
   if bytes.size < packet_size { return bytes }
   if packets.parse(bytes[..packet_size]) is none { return leftover(bytes[1..]) }
   leftover(bytes[packet_size..])
