@@ -3,13 +3,13 @@
 
 must only panic explicitly
 
-import ./src/correction { Sweep }
+import ./src/correction { Sweep, is_honest }
 import ./src/packets { Packet, SpinRate }
 import ./src/readings { Micros, Reading }
 import ./src/revolutions { Revolution, Splitter }
 import ./src/settings { Settings }
 import ./src/stream { Decoder, LineCounts, leftover, packets_in }
-import ./src/wheels { WheelLog, WheelSample }
+import ./src/wheels { WheelLog, WheelSample, is_covered }
 
 pub type BadWheelTime = out_of_range | repeated
 
@@ -24,6 +24,21 @@ pub type Builder {
   wheels: WheelLog = WheelLog.new(),
   // The time of the latest reading.
   sensor_time: Micros? = none,
+  // Every wheel sample that was ever accepted. Only the claims read it, so it isn't stored.
+  pushed: ProofOnly<List<WheelSample>> = proof_only([]),
+}
+  claim every sample in @wheels.samples { @pushed.has(sample) }
+  claim every sweep in @ready { is_honest(sweep, @settings.max_angle_gap) }
+  claim every sweep in @ready { is_labeled_truly(sweep, @pushed, @settings.max_wheel_gap) }
+  claim every method { identical(@settings, old @settings) }
+  claim every method except [push_wheels] { @pushed == old @pushed }
+
+spec fn is_labeled_truly(sweep: Sweep, samples: [WheelSample], max_gap: Int) -> Bool {
+  if sweep.correction is :corrected {
+    every reading in sweep.readings { is_covered(samples, reading.time, max_gap) }
+  } else {
+    true
+  }
 }
 
 // The readings that have arrived and haven't been handed over, oldest first.
@@ -35,6 +50,7 @@ spec fn readings_of(sweeps: [Sweep]) -> [Reading] { sweeps.flat_map(sweep => swe
 
 export fn Builder.new(settings: Settings) -> Builder {
   claim result.held().is_empty() and result.decoder.unread.is_empty()
+  claim result.pushed.is_empty() and identical(result.settings, settings)
 
   Builder { settings, splitter: Splitter.new(settings.max_sweep_time) }
 }
@@ -58,6 +74,7 @@ export fn Builder.push_bytes(edit self, bytes: [u8]) {
 export fn Builder.push_wheels(edit self, time: Int, left: i32, right: i32) fails BadWheelTime {
   claim @held() == (old self).held() and @decoder.unread == old @decoder.unread
   claim if fails { identical(self, old self) }
+  claim if succeeds { @pushed == old @pushed + [WheelSample { time, left, right }] }
 
   sample = WheelSample { time: Micros.of(time) else fail :out_of_range, left, right }
   if @wheels.latest_time() is some(latest) {
@@ -65,6 +82,7 @@ export fn Builder.push_wheels(edit self, time: Int, left: i32, right: i32) fails
     if time < latest { @restart_clock() }
   }
 
+  @pushed = proof_only(@pushed + [sample])
   @wheels.add(sample)
   @release_due()
   @wheels.forget_before(time - @settings.max_sweep_time - @settings.max_lag)
@@ -74,6 +92,8 @@ export fn Builder.push_wheels(edit self, time: Int, left: i32, right: i32) fails
 export fn Builder.take_sweeps(edit self) -> List<Sweep> {
   claim readings_of(result) + @held() == (old self).held()
   claim @ready.is_empty() and @decoder.unread == old @decoder.unread
+  claim every sweep in result { is_honest(sweep, @settings.max_angle_gap) }
+  claim every sweep in result { is_labeled_truly(sweep, @pushed, @settings.max_wheel_gap) }
 
   replace(edit @ready, [])
 }
