@@ -4,7 +4,7 @@ import ./blind { Ray, RayBearing, blind_sectors }
 import ./motion { Pose, sensor_poses }
 import ./readings { Angle, Micros, Reading, full_turn, to_radians }
 import ./revolutions { Revolution }
-import ./sectors { Sector, covers }
+import ./sectors { Sector, covers, is_in_sectors }
 import ./settings { Settings }
 import ./wheels { Uncovered, WheelLog, is_covered }
 
@@ -33,6 +33,13 @@ pub data Sweep {
   points: List<Point>,
   // The directions about which nothing is known, in rising order. Never treat them as open.
   blind: List<Sector>,
+}
+
+// Returns whether nothing is known in this direction. It may be negative, or over a full turn.
+export fn Sweep.is_blind(self, angle: Int) -> Bool {
+  claim result == covers(@blind, angle)
+
+  is_in_sectors(@blind, angle)
 }
 
 pub fn Sweep.of(revolution: Revolution, log: WheelLog, settings: Settings) -> Sweep {

@@ -1,7 +1,6 @@
 import math { pi }
 import ./readings { Distance }
 import ./revolutions { Splitter }
-import ./sectors { is_in_sectors }
 import ./wheels { WheelSample }
 
 // A revolution with a reading at each degree, 100 microseconds apart.
@@ -74,6 +73,6 @@ test "a black post is in a blind sector, however far along the beam it stood" {
   sweep = Sweep.of(gappy, rolling(150, 150), robot)
   driven_since = 150.0 * 269.0 / 359.0
   range = each(170.0, 500.0, 2900.0, 60_000.0)
-  expect is_in_sectors(sweep.blind, to_bearing(range.atan2(-driven_since)))
-  expect not is_in_sectors(sweep.blind, 8800) and not is_in_sectors(sweep.blind, 12_700)
+  expect sweep.is_blind(to_bearing(range.atan2(-driven_since)))
+  expect not sweep.is_blind(8800) and not sweep.is_blind(12_700)
 }

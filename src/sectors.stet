@@ -9,7 +9,7 @@ pub type Bearing = Int where -(1 << 61) <= it <= 1 << 61
 pub data Sector { first: Angle, last: Angle }
 
 // Returns whether the angle is in one of the sectors. It may be negative, or over a full turn.
-export fn is_in_sectors(sectors: [Sector], angle: Int) -> Bool {
+pub fn is_in_sectors(sectors: [Sector], angle: Int) -> Bool {
   claim result == covers(sectors, angle)
 
   wrapped = angle.floor_mod(full_turn)

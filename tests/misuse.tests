@@ -3,7 +3,6 @@
 import ../sweeps { Builder }
 import ../src/correction { Sweep }
 import ../src/readings { Angle }
-import ../src/sectors { is_in_sectors }
 import ../src/settings { Settings }
 import ../src/wire { Fields }
 
@@ -21,7 +20,7 @@ type Step =
 
 fn expect_usable(sweep: Sweep) {
   expect sweep.points.all(point => point.x.is_finite() and point.y.is_finite())
-  if sweep.points.is_empty() { expect is_in_sectors(sweep.blind, sweep.readings[0].angle) }
+  if sweep.points.is_empty() { expect sweep.is_blind(sweep.readings[0].angle) }
 }
 
 test "every reading comes out once and in order, whatever happens around it" (

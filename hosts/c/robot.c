@@ -1,0 +1,92 @@
+#include "robot.h"
+
+#include <math.h>
+
+// The sensor turns about 9.9 times a second, so zero falls at a different place in each packet.
+enum { SHOT_MICROS = 200, SHOT_ANGLE = 71, SHOTS_PER_WHEEL_SAMPLE = 50 };
+
+static uint8_t *put(uint8_t *at, uint64_t number, int size) {
+  for (int i = 0; i < size; i++) *at++ = (uint8_t)(number >> 8 * i);
+  return at;
+}
+
+static uint32_t crc32(const uint8_t *bytes, size_t size) {
+  uint32_t crc = 0xffffffff;
+  for (size_t i = 0; i < size; i++) {
+    crc ^= bytes[i];
+    for (int bit = 0; bit < 8; bit++) crc = crc >> 1 ^ (crc & 1 ? 0xedb88320 : 0);
+  }
+  return ~crc;
+}
+
+static double radians(int64_t hundredths) { return hundredths * M_PI / 18000; }
+
+static Pose offset(Pose from, double forward, double left, double turn) {
+  double c = cos(from.heading), s = sin(from.heading);
+  return (Pose){from.x + forward * c - left * s, from.y + forward * s + left * c, from.heading + turn};
+}
+
+// Returns the distance to the wall, or 0 if the beam hits the post.
+static uint16_t fire(const Robot *robot, Pose from, double angle) {
+  double dx = cos(from.heading + angle), dy = sin(from.heading + angle);
+  double px = robot->post_x - from.x, py = robot->post_y - from.y;
+  if (robot->has_post && px * dx + py * dy > 0 && fabs(px * dy - py * dx) < POST_RADIUS) return 0;
+
+  double to_side = (copysign(ROOM_HALF_WIDTH, dx) - from.x) / dx;
+  double to_end = (copysign(ROOM_HALF_DEPTH, dy) - from.y) / dy;
+  return (uint16_t)lround(fmin(to_side, to_end));
+}
+
+static void drive_for_one_shot(Robot *robot) {
+  double distance = robot->speed * SHOT_MICROS / 1e6, turn = robot->turn_rate * SHOT_MICROS / 1e6;
+  robot->pose = offset(offset(robot->pose, 0, 0, turn / 2), distance, 0, turn / 2);
+  robot->left += distance - turn * robot->build.track_width / 2;
+  robot->right += distance + turn * robot->build.track_width / 2;
+}
+
+static int32_t ticks(const Robot *robot, double rolled) {
+  return (int32_t)(uint32_t)llround(rolled / robot->build.millimeters_per_tick);
+}
+
+Traffic robot_step(Robot *robot) {
+  const sweeps_Settings *build = &robot->build;
+  Traffic traffic = {0};
+  uint8_t *at = put(traffic.packet, 0x5aa5, 2);
+  at = put(at, robot->shots * SHOT_MICROS, 8);
+  at = put(at, SHOT_MICROS, 2);
+  at = put(at, robot->shots * SHOT_ANGLE % sweeps_full_turn, 2);
+  at = put(at, (robot->shots + sweeps_readings_per_packet - 1) * SHOT_ANGLE % sweeps_full_turn, 2);
+
+  for (int i = 0; i < sweeps_readings_per_packet; i++, robot->shots++) {
+    Pose sensor = offset(robot->pose, build->sensor_forward, build->sensor_left, radians(build->sensor_heading));
+    robot->sensor_poses[robot->shots % REMEMBERED_POSES] = sensor;
+    at = put(at, fire(robot, sensor, radians(robot->shots * SHOT_ANGLE % sweeps_full_turn)), 2);
+
+    if (robot->shots % SHOTS_PER_WHEEL_SAMPLE == 0) {
+      traffic.has_wheels = true;
+      traffic.wheel_time = robot->shots * SHOT_MICROS;
+      traffic.left_ticks = ticks(robot, robot->left);
+      traffic.right_ticks = ticks(robot, robot->right);
+    }
+    drive_for_one_shot(robot);
+  }
+
+  put(at, crc32(traffic.packet, sweeps_packet_size - 4), 4);
+  return traffic;
+}
+
+Pose robot_sensor_at(const Robot *robot, int64_t time) {
+  return robot->sensor_poses[time / SHOT_MICROS % REMEMBERED_POSES];
+}
+
+double robot_wall_error(const Robot *robot, const sweeps_Sweep *sweep) {
+  Pose sensor = robot_sensor_at(robot, sweep->end_time);
+  double worst = 0;
+  for (size_t i = 0; i < sweep->points.size; i++) {
+    Pose point = offset(sensor, sweep->points.data[i].x, sweep->points.data[i].y, 0);
+    double error = fabs(fmax(fabs(point.x) - ROOM_HALF_WIDTH, fabs(point.y) - ROOM_HALF_DEPTH));
+    if (isnan(error)) return INFINITY;
+    worst = fmax(worst, error);
+  }
+  return worst;
+}

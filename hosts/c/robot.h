@@ -1,0 +1,45 @@
+// A simulated robot in a rectangular room, which stands in for the two serial ports.
+// Lengths are in millimeters, and angles in radians.
+#ifndef ROBOT_H
+#define ROBOT_H
+
+#include <stdbool.h>
+#include "sweeps.h"
+
+enum { ROOM_HALF_WIDTH = 3000, ROOM_HALF_DEPTH = 2000, POST_RADIUS = 40, REMEMBERED_POSES = 8192 };
+
+typedef struct { double x, y, heading; } Pose;
+
+typedef struct {
+  sweeps_Settings build;  // Its wheels, and where its sensor is mounted.
+  double speed;           // Millimeters a second.
+  double turn_rate;       // Radians a second, to the left.
+  bool has_post;          // A black post swallows the beams that hit it.
+  double post_x, post_y;
+
+  // The rest starts at zero.
+  Pose pose;
+  double left, right;
+  int64_t shots;
+  Pose sensor_poses[REMEMBERED_POSES];
+} Robot;
+
+// What the ports deliver in the time of one packet.
+typedef struct {
+  uint8_t packet[sweeps_packet_size];
+  bool has_wheels;
+  int64_t wheel_time;
+  int32_t left_ticks, right_ticks;
+} Traffic;
+
+enum { PACKETS_PER_SECOND = 312 };  // Rounded down.
+
+Traffic robot_step(Robot *robot);
+
+// Where the sensor really was at a recent reading.
+Pose robot_sensor_at(const Robot *robot, int64_t time);
+
+// How far from the nearest wall a sweep's worst point is, if it's drawn from the sensor's true final pose.
+double robot_wall_error(const Robot *robot, const sweeps_Sweep *sweep);
+
+#endif

@@ -1,0 +1,160 @@
+// Checks the built library against a simulated robot, whose true path is known.
+#include <math.h>
+#include <stdio.h>
+#include <stdlib.h>
+#include <string.h>
+
+#include "robot.h"
+
+#define EXPECT(condition) \
+  ((condition) ? (void)0 : (printf("tests.c:%d: failed: %s\n", __LINE__, #condition), exit(1)))
+
+// Distances are rounded to a millimeter, and a tick of 0.05 mm is up to 1.5 mm at the far corner.
+static const double WALL_TOLERANCE = 3;
+
+typedef struct {
+  int lose_one_packet_in;  // Zero means that none is lost.
+  int64_t wheels_silent_from, wheels_silent_to;
+} Faults;
+
+typedef struct {
+  int64_t sweeps, uncorrected, readings, missing_echoes, blind_angles;
+  double worst_corrected, worst_uncorrected;
+} Totals;
+
+static Robot robot;
+
+static void build_robot(double speed, double turn_rate) {
+  memset(&robot, 0, sizeof robot);
+  robot.build = sweeps_Settings_new(0.05, 250);
+  robot.speed = speed;
+  robot.turn_rate = turn_rate;
+}
+
+static void check_sweep(const sweeps_Sweep *sweep, Totals *totals) {
+  bool is_corrected = sweep->correction.kind == sweeps_Correction_corrected;
+  double *worst = is_corrected ? &totals->worst_corrected : &totals->worst_uncorrected;
+  *worst = fmax(*worst, robot_wall_error(&robot, sweep));
+  totals->sweeps++;
+  totals->uncorrected += !is_corrected;
+  totals->readings += sweep->readings.size;
+  totals->missing_echoes += sweep->readings.size - sweep->points.size;
+  for (size_t i = 0; i < sweep->blind.size; i++) {
+    totals->blind_angles += sweep->blind.data[i].last - sweep->blind.data[i].first + 1;
+  }
+
+  for (size_t i = 0; i < sweep->points.size; i++) {
+    sweeps_Point point = sweep->points.data[i];
+    EXPECT(fabs(remainder(atan2(point.y, point.x) * 18000 / M_PI - point.angle, sweeps_full_turn)) < 0.501);
+  }
+
+  // The post is never seen, so the way to it must never look open.
+  if (robot.has_post && is_corrected) {
+    Pose sensor = robot_sensor_at(&robot, sweep->end_time);
+    double dx = robot.post_x - sensor.x, dy = robot.post_y - sensor.y;
+    bool is_out_of_reach = hypot(dx, dy) > robot.build.min_range + POST_RADIUS;
+    if (is_out_of_reach) EXPECT(sweeps_Sweep_is_blind(sweep, llround((atan2(dy, dx) - sensor.heading) * 18000 / M_PI)));
+  }
+}
+
+static void check_ready(sweeps_Builder *builder, Totals *totals) {
+  sweeps_SweepList ready = sweeps_Builder_take_sweeps(builder);
+  for (size_t i = 0; i < ready.size; i++) check_sweep(&ready.data[i], totals);
+  sweeps_drop_SweepList(&ready);
+}
+
+// Drives the robot, and checks every sweep. Its turn rate changes by `swerve` each second.
+static Totals drive(int seconds, double swerve, Faults faults) {
+  sweeps_Builder builder;
+  sweeps_Builder_new(&robot.build, &builder);
+  Totals totals = {0};
+  int64_t good_packets = 0;
+
+  for (int n = 1; n <= seconds * PACKETS_PER_SECOND; n++) {
+    robot.turn_rate += swerve / PACKETS_PER_SECOND;
+    Traffic traffic = robot_step(&robot);
+    bool is_lost = faults.lose_one_packet_in && n % faults.lose_one_packet_in == 0;
+    if (is_lost) traffic.packet[n % sweeps_packet_size] ^= 0x40;
+    else good_packets++;
+
+    size_t cut = n % sweeps_packet_size;
+    sweeps_Builder_push_bytes(&builder, (sweeps_Bytes){traffic.packet, cut});
+    sweeps_Builder_push_bytes(&builder, (sweeps_Bytes){traffic.packet + cut, sweeps_packet_size - cut});
+
+    bool is_silent = faults.wheels_silent_from <= traffic.wheel_time && traffic.wheel_time < faults.wheels_silent_to;
+    if (traffic.has_wheels && !is_silent) {
+      sweeps_NothingOrBadWheelTime pushed =
+          sweeps_Builder_push_wheels(&builder, traffic.wheel_time, traffic.left_ticks, traffic.right_ticks);
+      EXPECT(pushed.kind == sweeps_NothingOrBadWheelTime_ok);
+    }
+    check_ready(&builder, &totals);
+  }
+
+  // The last sweep runs past the last wheel sample, so every drive has one that's uncorrected.
+  sweeps_Builder_flush(&builder);
+  check_ready(&builder, &totals);
+  EXPECT(sweeps_Builder_line_counts(&builder).good_packets == good_packets);
+  EXPECT(totals.readings == good_packets * sweeps_readings_per_packet);
+  EXPECT(totals.worst_corrected < WALL_TOLERANCE);
+  sweeps_drop_Builder(&builder);
+  return totals;
+}
+
+static double between(double low, double high) { return low + (high - low) * rand() / RAND_MAX; }
+
+static void walls_are_straight_and_the_post_is_blind_for_any_mount_and_motion(void) {
+  srand(1);
+  int64_t missing_echoes = 0, blind_angles = 0, sweeps = 0;
+  for (int trial = 0; trial < 1000; trial++) {
+    build_robot(between(-1500, 1500), between(-4, 4));
+    robot.build.sensor_forward = between(-150, 150);
+    robot.build.sensor_left = between(-150, 150);
+    robot.build.sensor_heading = rand() % sweeps_full_turn;
+    robot.has_post = true;
+    robot.post_x = between(-1500, 1500);
+    robot.post_y = between(-1500, 1500);
+
+    Totals totals = drive(1, between(-4, 4), (Faults){.lose_one_packet_in = trial % 2 * 17});
+    EXPECT(totals.sweeps == 10 && totals.uncorrected == 1);
+    missing_echoes += totals.missing_echoes;
+    blind_angles += totals.blind_angles;
+    sweeps += totals.sweeps;
+  }
+
+  // The post was hit, and wasn't hidden by calling everything blind.
+  EXPECT(missing_echoes > sweeps && blind_angles < sweeps * sweeps_full_turn / 5);
+}
+
+static void without_wheel_data_walls_are_bent_and_labeled_so(void) {
+  build_robot(500, 2);
+  Totals totals = drive(2, 0, (Faults){.wheels_silent_to = INT64_MAX});
+  EXPECT(totals.sweeps == 20 && totals.uncorrected == 20 && totals.worst_uncorrected > 300);
+}
+
+static void correction_resumes_after_the_wheels_fall_silent(void) {
+  build_robot(500, 2);
+  Totals totals = drive(2, 0, (Faults){.wheels_silent_from = 550000, .wheels_silent_to = 950000});
+  EXPECT(totals.sweeps == 20 && totals.uncorrected == 5 + 1);
+}
+
+static void a_bad_setting_is_refused(void) {
+  sweeps_Settings settings = sweeps_Settings_new(0.05, 250);
+  settings.track_width = NAN;
+  sweeps_Builder builder;
+  EXPECT(sweeps_TRY(NULL, sweeps_Builder_new(&settings, &builder)) != sweeps_RETURNED);
+}
+
+static void an_hour_of_circling_loses_nothing(void) {
+  build_robot(800, 1.5);
+  Totals totals = drive(3600, 0, (Faults){0});
+  EXPECT(totals.sweeps == 35444 && totals.uncorrected == 1 && totals.missing_echoes == 0);
+}
+
+int main(void) {
+  walls_are_straight_and_the_post_is_blind_for_any_mount_and_motion();
+  without_wheel_data_walls_are_bent_and_labeled_so();
+  correction_resumes_after_the_wheels_fall_silent();
+  a_bad_setting_is_refused();
+  an_hour_of_circling_loses_nothing();
+  puts("The C tests passed.");
+}
