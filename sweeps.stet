@@ -113,11 +113,7 @@ export fn Builder.line_counts(self) -> LineCounts { @decoder.counts }
 fn Builder.add_packet(edit self, packet: Packet) {
   claim @held() == (old self).held() + packet.readings and @decoder.unread == old @decoder.unread
 
-  for at, reading in packet.readings {
-    invariant @held() == (old self).held() + packet.readings[..at]
-
-    @add_reading(reading, packet.spin_rate)
-  }
+  for reading in packet.readings { @add_reading(reading, packet.spin_rate) }
 
   @release_due()
 }

@@ -27,10 +27,6 @@ pub fn blind_sectors(rays: [Ray], max_gap: Angle) -> List<Sector> {
 
   var blind = List<Sector>()
   for at, ray in rays {
-    invariant every earlier in rays[..at] {
-      if earlier.echo is none { is_hidden(earlier, blind) }
-    }
-
     invariant every bearing in position(rays, 0)..position(rays, at) {
       covers(blind, bearing) or has_echo_by(rays, bearing, max_gap)
     }
@@ -50,7 +46,6 @@ pub fn blind_sectors(rays: [Ray], max_gap: Angle) -> List<Sector> {
   } by {
     spec passed = position(rays, 0) + (angle - position(rays, 0)).floor_mod(full_turn)
     prove covers(blind, passed) or has_echo_by(rays, passed, max_gap)
-    same_direction(rays, passed, angle, max_gap)
   }
 
   sectors.merged(blind)
@@ -86,9 +81,4 @@ spec fn position(rays: [Ray], at: Int) -> Int {
   } else {
     (rays[0].echo else rays[0].far) + full_turn
   }
-}
-
-proof fn same_direction(rays: [Ray], bearing: Int, angle: Int, max_gap: Int) {
-  require bearing.floor_mod(full_turn) == angle
-  claim if has_echo_by(rays, bearing, max_gap) { has_echo_by(rays, angle, max_gap) }
 }

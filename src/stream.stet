@@ -75,9 +75,6 @@ pub proof fn splitting_changes_nothing(first: [u8], second: [u8]) {
   claim leftover(first + second) == leftover(leftover(first) + second)
 
   if first.size >= packet_size {
-    prove (first + second)[..packet_size] == first[..packet_size]
-    prove (first + second)[1..] == first[1..] + second
-    prove (first + second)[packet_size..] == first[packet_size..] + second
     splitting_changes_nothing(first[1..], second)
     splitting_changes_nothing(first[packet_size..], second)
   }
