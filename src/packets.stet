@@ -31,10 +31,8 @@ pub fn has_marker(frame: [u8]) -> Bool { frame.starts_with(marker) }
 pub fn parse(frame: [u8]) -> Packet? {
   require frame.size == packet_size
 
-  claim if result is some(packet) {
-    frame.le32(checksum_offset) == crc.crc32(0, frame[..checksum_offset])
-      and packet.readings.size == readings_per_packet
-  }
+  claim (result is not none) == is_valid(frame)
+  claim if result is some(packet) { packet.readings.size == readings_per_packet }
 
   // A missing echo never becomes a distance, and a real one is kept as it was sent.
   claim if result is some(packet) {
@@ -65,4 +63,20 @@ pub fn parse(frame: [u8]) -> Packet? {
   })
 
   Packet { readings, spin_rate: span * 1_000_000 / (steps * interval) }
+}
+
+spec fn is_valid(frame: [u8]) -> Bool {
+  frame.size == 52
+    and frame[0] == 0xa5
+    and frame[1] == 0x5a
+    and frame.le32(48) == crc.crc32(0, frame[..48])
+    and frame.le64(2) is some(time)
+    and frame.le16(10) is some(interval)
+    and interval > 0
+    and time <= max_time - 15 * Int(interval)
+    and frame.le16(12) is some(first)
+    and frame.le16(14) is some(last)
+    and first < 36_000
+    and last < 36_000
+    and (Int(last) - Int(first)).floor_mod(36_000) < 18_000
 }
