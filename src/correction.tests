@@ -16,6 +16,8 @@ fn revolution(distance_at: fn(Int) -> Int?) -> Revolution {
 
 // Wheels that roll this many ticks by `end`, which by default is the revolution's last reading.
 fn rolling(left: i32, right: i32, end: Micros = 35_900) -> WheelLog {
+  require end > 0
+
   var log = WheelLog.new()
   log.add(WheelSample { time: 0, left: 0, right: 0 })
   log.add(WheelSample { time: end, left, right })

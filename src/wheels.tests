@@ -1,6 +1,8 @@
 const robot = Settings(1.0, 200.0)
 
 fn log_of(samples: [(Int, i32, i32)]) -> WheelLog {
+  require every i in 1..samples.size { samples[i - 1].0 < samples[i].0 }
+
   var log = WheelLog.new()
   for (time, left, right) in samples { log.add(WheelSample { time, left, right }) }
   log
