@@ -51,13 +51,14 @@ pub fn Splitter.finish(edit self) -> Revolution? {
 
 fn Splitter.is_ended_by(self, reading: Reading, spin_rate: SpinRate) -> Bool {
   previous = @open.last() else return false
-  elapsed = reading.time - previous.time
-  if elapsed <= 0 or reading.time - @open[0].time > @max_sweep_time { return true }
+  if reading.time - @open[0].time > @max_sweep_time { return true }
+
+  // This is none if the clock stood still or went back.
+  elapsed = Interval.of(reading.time - previous.time) else return true
 
   // The angle alone won't do. It can jitter backward, and after lost packets it can be higher than
   // before though zero was passed. So it's compared with where the sensor should have got to.
-  pause = Interval.of(elapsed) else return true
-  expected_angle = previous.angle + spin_rate * pause / 1_000_000
+  expected_angle = previous.angle + spin_rate * elapsed / 1_000_000
   reading.angle < expected_angle - half_turn
 }
 
