@@ -16,3 +16,25 @@
 5. A damaged packet gives no readings, and costs none of the good packets around it, however the
    serial port splits the bytes.
 6. No bytes and no wheel positions can crash the control program.
+
+## Other rules
+- A reading at exactly zero belongs to the revolution that begins there.
+- After lost packets, the sensor's speed decides whether zero went by.
+- An angle that steps back by less than half a turn stays in its sweep. If it steps back across
+  zero, the result is an extra short sweep that's almost all blind.
+- A part of a revolution, as at the start or after a flush, is a sweep too. The rest of it is blind.
+- A sweep is corrected whole or not at all, and wheel positions are never extrapolated. An
+  uncorrected sweep says why.
+- Each wheel is taken to keep a steady speed between two samples.
+- Wheel counts may wrap at 32 bits. A narrower counter's wrap looks like a jump, so the caller should
+  widen it.
+- If either stream's time goes back, the clock has restarted. The sweeps that are waiting come out,
+  and the earlier wheel samples are forgotten. If it's the sensor's time, its sweep ends there too.
+- A wheel sample with the same time as the one before it is refused.
+- Wheel samples are kept for `max_sweep_time` plus `max_lag`. So a recording has to be replayed with
+  its two streams interleaved, and a sweep that a silent sensor leaves open for longer than that is
+  uncorrected.
+- Something that swallowed a beam could be anywhere along it. So when the robot has moved, the blind
+  sector covers the whole beam as seen from the final position, from `min_range` outward, or from as
+  far as the sensor has moved since if that's more. It may overlap points from other beams.
+- A blind sector includes the readings at its edges. One that crosses zero is given as two.
