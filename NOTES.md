@@ -28,8 +28,9 @@
 - Each wheel is taken to keep a steady speed between two samples.
 - Wheel counts may wrap at 32 bits. A narrower counter's wrap looks like a jump, so the caller should
   widen it.
-- If either stream's time goes back, the clock has restarted. The sweeps that are waiting come out,
-  and the earlier wheel samples are forgotten. If it's the sensor's time, its sweep ends there too.
+- If either stream's time goes back, the clock has restarted. The sweep that's under way ends there,
+  every reading so far comes out, and the earlier wheel samples are then forgotten. That happens for
+  each stream in turn, so one restart can cut two sweeps short.
 - A wheel sample with the same time as the one before it is refused.
 - Wheel samples are kept for `max_sweep_time` plus `max_lag`. So a recording has to be replayed with
   its two streams interleaved, and a sweep that a silent sensor leaves open for longer than that is

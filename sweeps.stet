@@ -22,11 +22,13 @@ pub type Builder {
   waiting: List<Revolution> = [],
   ready: List<Sweep> = [],
   wheels: WheelLog = WheelLog.new(),
-  // The time of the latest reading.
+  // The times of the latest reading and the latest wheel sample.
   sensor_time: Micros? = none,
+  wheel_time: Micros? = none,
   // Every wheel sample that was ever accepted. Only the claims read it, so it isn't stored.
   pushed: ProofOnly<List<WheelSample>> = proof_only([]),
 }
+  claim @wheels.samples.is_empty() or @wheels.latest_time() == @wheel_time
   claim every sample in @wheels.samples { @pushed.has(sample) }
   claim every sweep in @ready { is_honest(sweep, @settings.max_angle_gap) }
   claim every sweep in @ready { is_labeled_truly(sweep, @pushed, @settings.max_wheel_gap) }
@@ -77,11 +79,12 @@ export fn Builder.push_wheels(edit self, time: Int, left: i32, right: i32) fails
   claim if succeeds { @pushed == old @pushed + [WheelSample { time, left, right }] }
 
   sample = WheelSample { time: Micros.of(time) else fail :out_of_range, left, right }
-  if @wheels.latest_time() is some(latest) {
+  if @wheel_time is some(latest) {
     if time == latest { fail :repeated }
     if time < latest { @restart_clock() }
   }
 
+  @wheel_time = sample.time
   @pushed = proof_only(@pushed + [sample])
   @wheels.add(sample)
   @release_due()
@@ -121,22 +124,19 @@ fn Builder.add_packet(edit self, packet: Packet) {
 fn Builder.add_reading(edit self, reading: Reading, spin_rate: SpinRate) {
   claim @held() == (old self).held() + [reading] and @decoder.unread == old @decoder.unread
 
-  if @sensor_time is some(latest) and reading.time < latest {
-    @flush()
-    @restart_clock()
-  }
+  if @sensor_time is some(latest) and reading.time < latest { @restart_clock() }
 
   @sensor_time = reading.time
   if @splitter.add(reading, spin_rate) is some(revolution) { @waiting.push(revolution) }
 }
 
-// Once a clock has gone back, a time no longer means what it did. So what's waiting is settled with
-// the wheel samples so far, and nothing later is corrected with them.
+// Once a clock has gone back, a time no longer means what it did. So every reading so far is
+// settled with the wheel samples so far, and nothing later is corrected with them.
 fn Builder.restart_clock(edit self) {
   claim @held() == (old self).held() and @decoder.unread == old @decoder.unread
   claim @wheels.samples.is_empty()
 
-  @release(@waiting.size)
+  @flush()
   @wheels = WheelLog.new()
 }
 

@@ -88,14 +88,13 @@ test "sweeps are corrected again after both clocks restart" {
   builder.park(4000, 4050)
   builder.spin(1000, 1020)
   builder.park(0, 0)
-  expect builder.take_labels() == [:corrected]
+  expect builder.take_labels() == [:corrected, :uncorrected(:wheels_end_early)]
 
-  // One sweep was cut off by the restart, and the next began before the wheels were heard again.
+  // The next sweep begins before the wheels are heard again.
   builder.spin(0, 1)
   builder.park(10, 200)
   builder.spin(1, 46)
-  expect builder.take_labels()
-    == [:uncorrected(:wheels_end_early), :uncorrected(:wheels_start_late), :corrected]
+  expect builder.take_labels() == [:uncorrected(:wheels_start_late), :corrected]
 }
 
 test "one wild wheel time doesn't shut out the good ones after it" {
