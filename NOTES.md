@@ -4,6 +4,10 @@
 - **Do the sensor and the wheels share a clock?** The spec gives times only to the wheel positions.
   Here each packet carries its own time, and the control program has to give wheel times on that
   same clock. The library can't detect a small offset between the two.
+- **Can the clock restart without either stream's time going back?** That's the only sign of a
+  restart that the library has. It misses one if both streams stay silent until the new clock has
+  passed their last times, and can take two restarts within `max_lag` for one. A control program that
+  knows of a restart can flush, take the sweeps and start a new builder.
 - **How does the robot steer?** It's taken to have a left and a right driven wheel, on a flat floor,
   with no slip.
 
@@ -31,6 +35,10 @@
 - If either stream's time goes back, the clock has restarted. The sweep that's under way ends there,
   every reading so far comes out, and the earlier wheel samples are then forgotten. That happens for
   each stream in turn, so one restart can cut two sweeps short.
+- After one stream goes back, what the other sends may still be from before the restart. Such
+  readings are uncorrected, and such wheel samples correct nothing. That lasts until the other stream
+  goes back too, or gives a time more than `max_lag` before the old clock's last, or the first has
+  run on for more than `max_lag`.
 - A wheel sample with the same time as the one before it is refused.
 - Wheel samples are kept for `max_sweep_time` plus `max_lag`. So a recording has to be replayed with
   its two streams interleaved, and a sweep that a silent sensor leaves open for longer than that is

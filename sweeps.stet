@@ -9,6 +9,7 @@ import ./src/readings { Micros, Reading }
 import ./src/revolutions { Revolution, Splitter }
 import ./src/settings { Settings }
 import ./src/stream { Decoder, LineCounts, leftover, packets_in }
+import ./src/timeline { Timeline }
 import ./src/wheels { WheelLog, WheelSample, is_covered }
 
 pub type BadWheelTime = out_of_range | repeated
@@ -22,13 +23,11 @@ pub type Builder {
   waiting: List<Revolution> = [],
   ready: List<Sweep> = [],
   wheels: WheelLog = WheelLog.new(),
-  // The times of the latest reading and the latest wheel sample.
-  sensor_time: Micros? = none,
-  wheel_time: Micros? = none,
+  timeline: Timeline,
   // Every wheel sample that was ever accepted. Only the claims read it, so it isn't stored.
   pushed: ProofOnly<List<WheelSample>> = proof_only([]),
 }
-  claim @wheels.samples.is_empty() or @wheels.latest_time() == @wheel_time
+  claim @wheels.samples.is_empty() or @wheels.latest_time() == @timeline.wheel_time
   claim every sample in @wheels.samples { @pushed.has(sample) }
   claim every sweep in @ready { is_honest(sweep, @settings.max_angle_gap) }
   claim every sweep in @ready { is_labeled_truly(sweep, @pushed, @settings.max_wheel_gap) }
@@ -54,7 +53,11 @@ export fn Builder.new(settings: Settings) -> Builder {
   claim result.held().is_empty() and result.decoder.unread.is_empty()
   claim result.pushed.is_empty() and identical(result.settings, settings)
 
-  Builder { settings, splitter: Splitter.new(settings.max_sweep_time) }
+  Builder {
+    settings,
+    splitter: Splitter.new(settings.max_sweep_time),
+    timeline: Timeline.new(settings.max_lag),
+  }
 }
 
 // Takes the next bytes from the sensor. They may begin and end anywhere in a packet.
@@ -79,12 +82,10 @@ export fn Builder.push_wheels(edit self, time: Int, left: i32, right: i32) fails
   claim if succeeds { @pushed == old @pushed + [WheelSample { time, left, right }] }
 
   sample = WheelSample { time: Micros.of(time) else fail :out_of_range, left, right }
-  if @wheel_time is some(latest) {
-    if time == latest { fail :repeated }
-    if time < latest { @restart_clock() }
-  }
+  if @timeline.wheel_time == sample.time { fail :repeated }
+  if @timeline.goes_back(:wheels, sample.time) { @restart_clock() }
 
-  @wheel_time = sample.time
+  @timeline.hear(:wheels, sample.time)
   @pushed = proof_only(@pushed + [sample])
   @wheels.add(sample)
   @release_due()
@@ -124,9 +125,9 @@ fn Builder.add_packet(edit self, packet: Packet) {
 fn Builder.add_reading(edit self, reading: Reading, spin_rate: SpinRate) {
   claim @held() == (old self).held() + [reading] and @decoder.unread == old @decoder.unread
 
-  if @sensor_time is some(latest) and reading.time < latest { @restart_clock() }
+  if @timeline.goes_back(:sensor, reading.time) { @restart_clock() }
 
-  @sensor_time = reading.time
+  @timeline.hear(:sensor, reading.time)
   if @splitter.add(reading, spin_rate) is some(revolution) { @waiting.push(revolution) }
 }
 
@@ -149,14 +150,17 @@ fn Builder.release_due(edit self) {
 fn Builder.is_due(self, revolution: Revolution) -> Bool {
   end = revolution.end_time()
   have_wheels_caught_up = @wheels.latest_time() is some(latest) and latest >= end
-  have_wheels_caught_up or (@sensor_time is some(now) and now - end > @settings.max_lag)
+  have_wheels_caught_up or (@timeline.sensor_time is some(now) and now - end > @settings.max_lag)
 }
 
 // Makes sweeps of the oldest `count` revolutions that are waiting.
 fn Builder.release(edit self, count: Size) {
   proved require count <= @waiting.size
   claim @held() == (old self).held() and @waiting.size == old @waiting.size - count
-  claim identical(self, Builder { ..old self, waiting: @waiting, ready: @ready })
+  claim identical(self, Builder { ..old self, waiting: @waiting, ready: @ready, wheels: @wheels })
+
+  // This leaves no doubtful sample, and none from which a doubtful reading could be corrected.
+  if @timeline.doubtful_until is some(time) { @wheels.forget_through(time) }
 
   released = @waiting[..count].map(revolution => Sweep.of(revolution, @wheels, @settings))
   proof flat_map_same(

@@ -39,6 +39,11 @@ pub fn WheelLog.forget_before(edit self, time: Int) {
   if needed > 0 { @samples.remove_range(0, needed) }
 }
 
+// Drops the samples at or before `time`.
+pub fn WheelLog.forget_through(edit self, time: Micros) {
+  @samples.remove_range(0, @samples.partition_point(sample => sample.time <= time))
+}
+
 // Returns the samples from the last one at or before `start` to the first one at or after `end`.
 pub fn WheelLog.covering(self, start: Micros, end: Micros, settings: Settings) -> [WheelSample]
     fails Uncovered {

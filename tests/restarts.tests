@@ -7,11 +7,12 @@ import ../src/wire { Fields }
 
 const robot = Settings(1.0, 200.0)
 
-// Pushes a packet every 4 ms, from a sensor that sees 1000 mm all round and turns once in 90 ms.
-fn scan(edit builder: Builder, from_ms: Int, to_ms: Int) {
+// Pushes a packet every 4 ms, from a sensor that turns once in 90 ms.
+fn scan(edit builder: Builder, from_ms: Int, to_ms: Int, distance: u16 = 1000) {
   for ms in from_ms..to_ms by 4 {
     (first_angle, last_angle) = (u16(ms * 400 % 36_000), u16((ms * 400 + 1500) % 36_000))
-    fields = Fields { time: u64(ms * 1000), interval: 250, first_angle, last_angle }
+    distances = [distance; 16]
+    fields = Fields { time: u64(ms * 1000), interval: 250, first_angle, last_angle, distances }
     builder.push_bytes(fields.bytes())
   }
 }
@@ -55,4 +56,99 @@ test "the wheels' restart is noticed though their earlier samples have been forg
   expect builder.push_wheels(5_000_000, 0, 0) fails :repeated
   drive(edit builder, 0, 800, speed: 1)
   expect outcome(edit builder)[1] == (500, :uncorrected(:wheels_start_late), 1000.0)
+}
+
+test "a packet that was on its way when the wheels restarted isn't corrected" {
+  var builder = Builder(robot)
+  drive(edit builder, 500, 540, speed: 0)
+  lag = each(0, 250)
+  drive(edit builder, 0, lag, speed: 1)
+  scan(edit builder, 500, 540)
+  drive(edit builder, lag + 10, 810, speed: 1)
+  scan(edit builder, 800, 808)
+  expect outcome(edit builder)
+    == [(500, :uncorrected(:wheels_start_late), 1000.0), (800, :corrected, 994.0)]
+}
+
+test "wheel samples that were on their way when the sensor restarted correct nothing" {
+  var builder = Builder(robot)
+  scan(edit builder, 500, 540)
+  scan(edit builder, 0, 4)
+  drive(edit builder, 350, 540, speed: 1)
+  scan(edit builder, 4, 540)
+  expect outcome(edit builder).all(((_, label, _)) => label is :uncorrected(_))
+}
+
+test "a wild wheel time in mid-run costs only the sweep that it interrupts" {
+  var builder = Builder(robot)
+  drive(edit builder, 4500, 4540, speed: 0)
+  scan(edit builder, 4500, 4540)
+  builder.push_wheels(1 << 62, 0, 0)
+  drive(edit builder, 4550, 4680, speed: 0)
+  scan(edit builder, 4540, 4680)
+  late = Correction.uncorrected(:wheels_start_late)
+  expect outcome(edit builder)
+    == [(4500, late, 1000.0), (4540, late, 1000.0), (4590, :corrected, 1000.0)]
+}
+
+type Stream = sensor | wheels
+type Lag = Int where 0 <= it <= 240
+type Silence = Int where 0 <= it <= 1200
+
+// The old clock runs for longer than any lag, so the first time from the new one does go back.
+type Uptime = Int where 260 <= it <= 1000
+
+// The robot is parked 1000 mm from everything until the clock restarts. After that it drives at a
+// meter a second and reads 2000 mm, so a point shows which side it and its wheel samples came from.
+test "no sweep is corrected across a restart, however the streams lag or fall silent" (
+  uptime: Uptime,
+  lagging: Stream,
+  lag: Lag,
+  quiet: Stream,
+  silence: Silence,
+) {
+  var builder = Builder(robot), last_wheel_ms = -1
+  for now in 0..uptime + 2000 {
+    for stream in Stream.all {
+      sent = now - if stream == lagging { lag } else { 0 }
+      is_after = sent >= uptime
+      ms = if is_after { sent - uptime } else { sent }
+      if ms < 0 or (is_after and stream == quiet and ms < silence) { continue }
+
+      match stream {
+        :wheels => if ms == last_wheel_ms {
+          // The wheels came back at the very time at which they stopped.
+          expect drive(edit builder, ms, ms, speed: 1) fails :repeated
+        } else if ms % 10 == 0 {
+          drive(edit builder, ms, ms, speed: if is_after { 1 } else { 0 })
+          last_wheel_ms = ms
+        }
+        :sensor => if ms % 4 == 0 and ms > 0 {
+          scan(edit builder, ms - 4, ms, if is_after { 2000 } else { 1000 })
+        }
+      }
+    }
+  }
+
+  corrected = builder.take_sweeps().filter(sweep => sweep.correction is :corrected)
+  for sweep in corrected {
+    (first, point) = (sweep.readings[0], sweep.points[0])
+    expect sweep.readings.all(reading => reading.distance == first.distance)
+
+    driven = if first.distance == 2000 { F64(sweep.end_time - first.time) / 1000.0 } else { 0.0 }
+    reported_x = F64(first.distance else 0) * (F64(first.angle) / 100.0).to_radians().cos()
+    expect point.x.is_near(reported_x - driven, 1e-6)
+  }
+
+  // Correction resumes within two sweeps of both streams being back and the wait being over. A
+  // quiet stream that only goes back after that wait looks like a second restart, and starts
+  // another.
+  wait_ends = if silence + lag >= 240 and silence < uptime {
+    silence + 250
+  } else {
+    max(silence, 250)
+  }
+
+  resumed = corrected.first_where(sweep => sweep.readings[0].distance == 2000)
+  expect resumed is some(sweep) and sweep.start_time / 1000 <= wait_ends + lag + 180
 }
