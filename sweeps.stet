@@ -10,7 +10,7 @@ import ./src/revolutions { Revolution, Splitter }
 import ./src/settings { Settings }
 import ./src/stream { Decoder, LineCounts, leftover, packets_in }
 import ./src/timeline { Timeline }
-import ./src/wheels { WheelLog, WheelSample, is_covered }
+import ./src/wheels { WheelLog, WheelSample, is_covered, is_end_of }
 
 pub type BadWheelTime = out_of_range | repeated
 
@@ -28,15 +28,15 @@ pub type Builder {
   pushed: ProofOnly<List<WheelSample>> = proof_only([]),
 }
   claim @wheels.samples.is_empty() or @wheels.latest_time() == @timeline.wheel_time
-  claim every sample in @wheels.samples { @pushed.has(sample) }
+  claim is_end_of(@wheels.samples, @pushed)
   claim every sweep in @ready { is_honest(sweep, @settings.max_angle_gap) }
-  claim every sweep in @ready { is_labeled_truly(sweep, @pushed, @settings.max_wheel_gap) }
+  claim every sweep in @ready { is_labeled_truly(sweep, @pushed, @settings) }
   claim every method { identical(@settings, old @settings) }
   claim every method except [push_wheels] { @pushed == old @pushed }
 
-spec fn is_labeled_truly(sweep: Sweep, samples: [WheelSample], max_gap: Int) -> Bool {
+spec fn is_labeled_truly(sweep: Sweep, samples: [WheelSample], settings: Settings) -> Bool {
   if sweep.correction is :corrected {
-    every reading in sweep.readings { is_covered(samples, reading.time, max_gap) }
+    is_covered(samples, sweep.start_time, sweep.end_time, settings)
   } else {
     true
   }
@@ -78,6 +78,7 @@ export fn Builder.push_bytes(edit self, bytes: [u8]) {
 // that's negative, over 2^62 or the same as the last one is refused, and changes nothing.
 export fn Builder.push_wheels(edit self, time: Int, left: i32, right: i32) fails BadWheelTime {
   claim @held() == (old self).held() and @decoder.unread == old @decoder.unread
+  claim fails == (time < 0 or time > 1 << 62 or old @timeline.wheel_time == time)
   claim if fails { identical(self, old self) }
   claim if succeeds { @pushed == old @pushed + [WheelSample { time, left, right }] }
 
@@ -97,7 +98,7 @@ export fn Builder.take_sweeps(edit self) -> List<Sweep> {
   claim readings_of(result) + @held() == (old self).held()
   claim @ready.is_empty() and @decoder.unread == old @decoder.unread
   claim every sweep in result { is_honest(sweep, @settings.max_angle_gap) }
-  claim every sweep in result { is_labeled_truly(sweep, @pushed, @settings.max_wheel_gap) }
+  claim every sweep in result { is_labeled_truly(sweep, @pushed, @settings) }
 
   replace(edit @ready, [])
 }
@@ -169,6 +170,10 @@ fn Builder.release(edit self, count: Size) {
     @waiting[..count],
     revolution => revolution.readings,
   )
+  prove every sweep in released { is_labeled_truly(sweep, @pushed, @settings) } by {
+    wheels.stays_covered(@wheels.samples, @pushed, sweep.start_time, sweep.end_time, @settings)
+  }
+
   @ready.append(released)
   @waiting.remove_range(0, count)
 }

@@ -45,11 +45,8 @@ export fn Sweep.is_blind(self, angle: Int) -> Bool {
 pub fn Sweep.of(revolution: Revolution, log: WheelLog, settings: Settings) -> Sweep {
   claim result.readings == revolution.readings
 
-  claim if result.correction is :corrected {
-    every reading in result.readings {
-      is_covered(log.samples, reading.time, settings.max_wheel_gap)
-    }
-  }
+  claim (result.correction is :corrected)
+    == is_covered(log.samples, result.start_time, result.end_time, settings)
 
   claim is_honest(result, settings.max_angle_gap)
 
@@ -156,9 +153,16 @@ fn to_bearing(radians: F64) -> RayBearing {
 
 // A missing echo isn't passed off as open space.
 pub spec fn is_honest(sweep: Sweep, max_gap: Int) -> Bool {
-  has_points_for_echoes(sweep)
+  has_true_times(sweep)
+    and has_points_for_echoes(sweep)
     and hides_missing_echoes(sweep)
     and is_open_only_by_points(sweep, max_gap)
+}
+
+spec fn has_true_times(sweep: Sweep) -> Bool {
+  sweep.readings.first()?.time == sweep.start_time
+    and sweep.readings.last()?.time == sweep.end_time
+    and every reading in sweep.readings { sweep.start_time <= reading.time <= sweep.end_time }
 }
 
 spec fn has_points_for_echoes(sweep: Sweep) -> Bool {

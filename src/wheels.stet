@@ -33,7 +33,7 @@ pub fn WheelLog.add(edit self, sample: WheelSample) {
 
 // Drops the samples that no sweep needs if it starts at `time` or later.
 pub fn WheelLog.forget_before(edit self, time: Int) {
-  claim every sample in @samples { (old @samples).has(sample) }
+  claim is_end_of(@samples, old @samples)
 
   needed = @samples.partition_point(sample => sample.time <= time) - 1
   if needed > 0 { @samples.remove_range(0, needed) }
@@ -49,23 +49,16 @@ pub fn WheelLog.covering(self, start: Micros, end: Micros, settings: Settings) -
     fails Uncovered {
   proved require start <= end
 
+  claim succeeds == is_covered(@samples, start, end, settings)
   claim if succeeds {
-    result.size > 0
-      and is_in_order(result)
-      and result[0].time <= start
-      and end <= result[result.size - 1].time
-  }
-
-  claim if succeeds {
-    every time in start..=end { is_covered(@samples, time, settings.max_wheel_gap) }
+    spans(result, start, end, settings)
+      and any i in 0..@samples.size, j in i..@samples.size { result == @samples[i..j + 1] }
   }
 
   first = @samples.find_last_where(sample => sample.time <= start) else fail :wheels_start_late
   last = @samples.find_where(sample => sample.time >= end) else fail :wheels_end_early
   for i in first..last {
-    invariant every time in start..=@samples[i].time {
-      is_covered(@samples, time, settings.max_wheel_gap)
-    }
+    invariant every j in first..i { can_follow(@samples[j], @samples[j + 1], settings) }
 
     (from, to) = (@samples[i], @samples[i + 1])
     if to.time - from.time > settings.max_wheel_gap { fail :wheel_gap }
@@ -93,9 +86,52 @@ pub spec fn is_in_order(samples: [WheelSample]) -> Bool {
   every i in 0..samples.size, j in i + 1..samples.size { samples[i].time < samples[j].time }
 }
 
-// The wheels were sampled at or shortly before this time, and at or shortly after it.
-pub spec fn is_covered(samples: [WheelSample], time: Int, max_gap: Int) -> Bool {
-  any before in samples, after in samples {
-    before.time <= time <= after.time and after.time - before.time <= max_gap
+// Some of these samples, one after another, span the time from `start` to `end`.
+pub spec fn is_covered(samples: [WheelSample], start: Int, end: Int, settings: Settings) -> Bool {
+  any first in 0..samples.size, last in first..samples.size {
+    spans(samples[first..last + 1], start, end, settings)
+  }
+}
+
+// These samples follow the wheels all the way from `start` to `end`, with no gap and no jump.
+pub spec fn spans(samples: [WheelSample], start: Int, end: Int, settings: Settings) -> Bool {
+  samples.size > 0
+    and samples[0].time <= start
+    and end <= samples[samples.size - 1].time
+    and every i in 1..samples.size { can_follow(samples[i - 1], samples[i], settings) }
+}
+
+spec fn can_follow(from: WheelSample, to: WheelSample, settings: Settings) -> Bool {
+  tick = settings.millimeters_per_tick
+  reach = settings.max_wheel_speed * (F64(to.time - from.time) / 1e6) + tick
+
+  0 < to.time - from.time <= settings.max_wheel_gap
+    and (F64(to.left -% from.left) * tick).abs() <= reach
+    and (F64(to.right -% from.right) * tick).abs() <= reach
+}
+
+// `part` is what's left of `whole` once some of its first items have been dropped.
+pub spec fn is_end_of<T: Exact>(part: [T], whole: [T]) -> Bool {
+  part.size <= whole.size and part == whole[whole.size - part.size..]
+}
+
+pub proof fn stays_covered(
+  part: [WheelSample],
+  whole: [WheelSample],
+  start: Int,
+  end: Int,
+  settings: Settings,
+) {
+  require is_end_of(part, whole)
+  claim if is_covered(part, start, end, settings) { is_covered(whole, start, end, settings) }
+
+  spec dropped = whole.size - part.size
+  prove every first in 0..part.size, last in first..part.size {
+    if spans(part[first..last + 1], start, end, settings) {
+      is_covered(whole, start, end, settings)
+    }
+  } by {
+    prove part[first..last + 1] == whole[dropped + first..dropped + last + 1]
+    prove spans(whole[dropped + first..dropped + last + 1], start, end, settings)
   }
 }
