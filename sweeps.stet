@@ -4,13 +4,14 @@
 must only panic explicitly
 
 import ./src/correction { Sweep, is_honest }
+import ./src/history { History, readings_add_up }
 import ./src/packets { Packet, SpinRate }
 import ./src/readings { Micros, Reading }
 import ./src/revolutions { Revolution, Splitter }
 import ./src/settings { Settings }
 import ./src/stream { Decoder, LineCounts, leftover, packets_in }
 import ./src/timeline { Timeline }
-import ./src/wheels { WheelLog, WheelSample, is_covered, is_end_of }
+import ./src/wheels { WheelLog, WheelSample, is_end_of }
 
 pub type BadWheelTime = out_of_range | repeated
 
@@ -24,23 +25,18 @@ pub type Builder {
   ready: List<Sweep> = [],
   wheels: WheelLog = WheelLog.new(),
   timeline: Timeline,
-  // Every wheel sample that was ever accepted. Only the claims read it, so it isn't stored.
-  pushed: ProofOnly<List<WheelSample>> = proof_only([]),
+  // The settings, readings and wheel samples that were given. Only claims read it.
+  history: ProofOnly<History>,
 }
+  claim identical(@settings, @history.settings)
+  claim @timeline.sensor_time == @history.sensor_time
+  claim @timeline.wheel_time == @history.wheel_time
   claim @wheels.samples.is_empty() or @wheels.latest_time() == @timeline.wheel_time
-  claim is_end_of(@wheels.samples, @pushed)
+  claim is_end_of(@wheels.samples, @history.run.samples)
+  claim @history.run.has_all(@splitter.open)
+  claim every revolution in @waiting { @history.run.has_all(revolution.readings) }
   claim every sweep in @ready { is_honest(sweep, @settings.max_angle_gap) }
-  claim every sweep in @ready { is_labeled_truly(sweep, @pushed, @settings) }
-  claim every method { identical(@settings, old @settings) }
-  claim every method except [push_wheels] { @pushed == old @pushed }
-
-spec fn is_labeled_truly(sweep: Sweep, samples: [WheelSample], settings: Settings) -> Bool {
-  if sweep.correction is :corrected {
-    is_covered(samples, sweep.start_time, sweep.end_time, settings)
-  } else {
-    true
-  }
-}
+  claim every sweep in @ready { @history.bears_out(sweep) }
 
 // The readings that have arrived and haven't been handed over, oldest first.
 spec fn Builder.held(self) -> [Reading] {
@@ -48,28 +44,33 @@ spec fn Builder.held(self) -> [Reading] {
 }
 
 spec fn readings_of(sweeps: [Sweep]) -> [Reading] { sweeps.flat_map(sweep => sweep.readings) }
+spec fn readings_in(found: [Packet]) -> [Reading] { found.flat_map(packet => packet.readings) }
 
 export fn Builder.new(settings: Settings) -> Builder {
   claim result.held().is_empty() and result.decoder.unread.is_empty()
-  claim result.pushed.is_empty() and identical(result.settings, settings)
+  claim identical(result.history, History { settings })
 
   Builder {
     settings,
     splitter: Splitter.new(settings.max_sweep_time),
     timeline: Timeline.new(settings.max_lag),
+    history: proof_only(History { settings }),
   }
 }
 
 // Takes the next bytes from the sensor. They may begin and end anywhere in a packet.
 export fn Builder.push_bytes(edit self, bytes: [u8]) {
   spec stream = old @decoder.unread + bytes
-  claim @held() == (old self).held() + packets_in(stream).flat_map(packet => packet.readings)
+  claim @held() == (old self).held() + readings_in(packets_in(stream))
+  claim identical(@history, (old @history).with_readings(readings_in(packets_in(stream))))
   claim @decoder.unread == leftover(stream)
 
   found = @decoder.push(bytes)
   for at, packet in found {
-    invariant @held() == (old self).held() + found[..at].flat_map(each => each.readings)
+    invariant @held() == (old self).held() + readings_in(found[..at])
+    invariant identical(@history, (old @history).with_readings(readings_in(found[..at])))
 
+    proof readings_add_up(old @history, readings_in(found[..at]), packet.readings)
     @add_packet(packet)
   }
 }
@@ -80,14 +81,16 @@ export fn Builder.push_wheels(edit self, time: Int, left: i32, right: i32) fails
   claim @held() == (old self).held() and @decoder.unread == old @decoder.unread
   claim fails == (time < 0 or time > 1 << 62 or old @timeline.wheel_time == time)
   claim if fails { identical(self, old self) }
-  claim if succeeds { @pushed == old @pushed + [WheelSample { time, left, right }] }
+  claim if succeeds {
+    identical(@history, (old @history).with_sample(WheelSample { time, left, right }))
+  }
 
   sample = WheelSample { time: Micros.of(time) else fail :out_of_range, left, right }
   if @timeline.wheel_time == sample.time { fail :repeated }
   if @timeline.goes_back(:wheels, sample.time) { @restart_clock() }
 
   @timeline.hear(:wheels, sample.time)
-  @pushed = proof_only(@pushed + [sample])
+  @history = proof_only(@history.with_sample(sample))
   @wheels.add(sample)
   @release_due()
   @wheels.forget_before(time - @settings.max_sweep_time - @settings.max_lag)
@@ -98,7 +101,8 @@ export fn Builder.take_sweeps(edit self) -> List<Sweep> {
   claim readings_of(result) + @held() == (old self).held()
   claim @ready.is_empty() and @decoder.unread == old @decoder.unread
   claim every sweep in result { is_honest(sweep, @settings.max_angle_gap) }
-  claim every sweep in result { is_labeled_truly(sweep, @pushed, @settings) }
+  claim every sweep in result { @history.bears_out(sweep) }
+  claim identical(@history, old @history)
 
   replace(edit @ready, [])
 }
@@ -108,6 +112,8 @@ export fn Builder.take_sweeps(edit self) -> List<Sweep> {
 export fn Builder.flush(edit self) {
   claim readings_of(@ready) == (old self).held() and @held() == (old self).held()
   claim @decoder.unread == old @decoder.unread
+  claim identical(@history, old @history)
+  claim @waiting.is_empty() and @splitter.open.is_empty()
 
   if @splitter.finish() is some(revolution) { @waiting.push(revolution) }
   @release(@waiting.size)
@@ -117,18 +123,25 @@ export fn Builder.line_counts(self) -> LineCounts { @decoder.counts }
 
 fn Builder.add_packet(edit self, packet: Packet) {
   claim @held() == (old self).held() + packet.readings and @decoder.unread == old @decoder.unread
+  claim identical(@history, (old @history).with_readings(packet.readings))
 
-  for reading in packet.readings { @add_reading(reading, packet.spin_rate) }
+  for at, reading in packet.readings {
+    invariant identical(@history, (old @history).with_readings(packet.readings[..at]))
+
+    @add_reading(reading, packet.spin_rate)
+  }
 
   @release_due()
 }
 
 fn Builder.add_reading(edit self, reading: Reading, spin_rate: SpinRate) {
   claim @held() == (old self).held() + [reading] and @decoder.unread == old @decoder.unread
+  claim identical(@history, (old @history).with_reading(reading))
 
   if @timeline.goes_back(:sensor, reading.time) { @restart_clock() }
 
   @timeline.hear(:sensor, reading.time)
+  @history = proof_only(@history.with_reading(reading))
   if @splitter.add(reading, spin_rate) is some(revolution) { @waiting.push(revolution) }
 }
 
@@ -136,7 +149,8 @@ fn Builder.add_reading(edit self, reading: Reading, spin_rate: SpinRate) {
 // settled with the wheel samples so far, and nothing later is corrected with them.
 fn Builder.restart_clock(edit self) {
   claim @held() == (old self).held() and @decoder.unread == old @decoder.unread
-  claim @wheels.samples.is_empty()
+  claim @wheels.samples.is_empty() and @waiting.is_empty() and @splitter.open.is_empty()
+  claim identical(@history, old @history)
 
   @flush()
   @wheels = WheelLog.new()
@@ -144,6 +158,7 @@ fn Builder.restart_clock(edit self) {
 
 fn Builder.release_due(edit self) {
   claim @held() == (old self).held() and @decoder.unread == old @decoder.unread
+  claim identical(@history, old @history)
 
   @release(@waiting.find_where(revolution => not @is_due(revolution)) else @waiting.size)
 }
@@ -170,8 +185,10 @@ fn Builder.release(edit self, count: Size) {
     @waiting[..count],
     revolution => revolution.readings,
   )
-  prove every sweep in released { is_labeled_truly(sweep, @pushed, @settings) } by {
-    wheels.stays_covered(@wheels.samples, @pushed, sweep.start_time, sweep.end_time, @settings)
+  prove every sweep in released { @history.bears_out(sweep) } by {
+    wheels.stays_covered(
+      @wheels.samples, @history.run.samples, sweep.start_time, sweep.end_time, @settings,
+    )
   }
 
   @ready.append(released)
