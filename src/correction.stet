@@ -2,7 +2,7 @@
 
 import ./blind { Ray, RayBearing, blind_sectors }
 import ./motion { Pose, sensor_poses }
-import ./readings { Angle, Micros, Reading, full_turn, to_radians }
+import ./readings { Angle, Distance, Micros, Reading, full_turn, to_radians }
 import ./revolutions { Revolution }
 import ./sectors { Sector, covers, is_in_sectors }
 import ./settings { Settings }
@@ -53,9 +53,7 @@ pub fn Sweep.of(revolution: Revolution, log: WheelLog, settings: Settings) -> Sw
   readings = revolution.readings
   (start_time, end_time) = (revolution.start_time(), revolution.end_time())
   samples = log.covering(start_time, end_time, settings) catch reason {
-    rays = readings.map(reported_ray)
-    unmoved = List.filled(rays.size, Pose {})
-    return assemble(revolution, :uncorrected(reason), unmoved, rays, settings)
+    return assemble(revolution, :uncorrected(reason), [], readings.map(reported_ray), settings)
   }
 
   poses = sensor_poses(revolution, samples, settings)
@@ -70,13 +68,14 @@ fn assemble(
   rays: [Ray],
   settings: Settings,
 ) -> Sweep {
-  proved require poses.size == rays.size == revolution.readings.size
+  proved require rays.size == revolution.readings.size
+  proved require if correction is :corrected { poses.size == rays.size }
   proved require every i, ray in rays {
     (ray.echo is none) == (revolution.readings[i].distance is none)
   }
 
   proved require if correction is :uncorrected(_) {
-    every i, ray in rays { ray.far == revolution.readings[i].angle }
+    every i, ray in rays { ray == reported_ray(revolution.readings[i]) }
   }
 
   claim result.readings == revolution.readings and result.correction == correction
@@ -84,11 +83,11 @@ fn assemble(
 
   var points = List<Point>()
   for i, reading in revolution.readings {
-    invariant every point in points {
-      point.reading < i and revolution.readings[point.reading].distance is not none
+    invariant has_points_for_echoes(points, revolution.readings[..i])
+    invariant if correction is :uncorrected(_) {
+      every point in points { is_as_reported(point, revolution.readings[point.reading]) }
     }
 
-    invariant points.size == revolution.readings[..i].count(each => each.distance is not none)
     invariant every ray in rays[..i] {
       if ray.echo is some(echo) {
         any point in points { point.angle == echo.floor_mod(full_turn) }
@@ -96,15 +95,9 @@ fn assemble(
     }
 
     if reading.distance is some(distance) and rays[i].echo is some(bearing) {
-      direction = to_radians(reading.angle) + poses[i].heading
-      x = poses[i].x + F64(distance) * direction.cos()
-      y = poses[i].y + F64(distance) * direction.sin()
-      points.push(Point {
-        x,
-        y,
-        angle: bearing.floor_mod(full_turn),
-        distance: x.hypot(y),
-        reading: i,
+      points.push(match correction {
+        :corrected => moved_point(i, reading.angle, distance, poses[i], bearing)
+        :uncorrected(_) => reported_point(i, reading.angle, distance)
       })
     }
   }
@@ -117,6 +110,25 @@ fn assemble(
     points,
     blind: blind_sectors(rays, settings.max_angle_gap),
   }
+}
+
+fn reported_point(reading: Size, angle: Angle, distance: Distance) -> Point {
+  (direction, length) = (to_radians(angle), F64(distance))
+  Point {
+    x: length * direction.cos(),
+    y: length * direction.sin(),
+    angle,
+    distance: length,
+    reading,
+  }
+}
+
+// Returns where an echo that was heard at `pose` lies. `bearing` is the same echo's, from its ray.
+fn moved_point(reading: Size, angle: Angle, distance: Distance, pose: Pose, bearing: Int) -> Point {
+  direction = to_radians(angle) + pose.heading
+  x = pose.x + F64(distance) * direction.cos()
+  y = pose.y + F64(distance) * direction.sin()
+  Point { x, y, angle: bearing.floor_mod(full_turn), distance: x.hypot(y), reading }
 }
 
 fn reported_ray(reading: Reading) -> Ray {
@@ -154,7 +166,8 @@ fn to_bearing(radians: F64) -> RayBearing {
 // A missing echo isn't passed off as open space.
 pub spec fn is_honest(sweep: Sweep, max_gap: Int) -> Bool {
   has_true_times(sweep)
-    and has_points_for_echoes(sweep)
+    and has_points_for_echoes(sweep.points, sweep.readings)
+    and leaves_uncorrected_points_alone(sweep)
     and hides_missing_echoes(sweep)
     and is_open_only_by_points(sweep, max_gap)
 }
@@ -165,11 +178,26 @@ spec fn has_true_times(sweep: Sweep) -> Bool {
     and every reading in sweep.readings { sweep.start_time <= reading.time <= sweep.end_time }
 }
 
-spec fn has_points_for_echoes(sweep: Sweep) -> Bool {
-  sweep.points.size == sweep.readings.count(reading => reading.distance is not none)
-    and every point in sweep.points {
-      sweep.readings.get(point.reading) is some(reading) and reading.distance is not none
-    }
+// Each reading with an echo has just one point, in the same order, and no other reading has any.
+spec fn has_points_for_echoes(points: [Point], readings: [Reading]) -> Bool {
+  points.size == readings.count(reading => reading.distance is not none)
+    and (every point in points { readings.get(point.reading)?.distance is not none })
+    and every i in 0..points.size, j in i + 1..points.size { points[i].reading < points[j].reading }
+}
+
+spec fn leaves_uncorrected_points_alone(sweep: Sweep) -> Bool {
+  sweep.correction is :corrected or every point in sweep.points {
+    sweep.readings.get(point.reading) is some(reading) and is_as_reported(point, reading)
+  }
+}
+
+spec fn is_as_reported(point: Point, reading: Reading) -> Bool {
+  direction = (F64(reading.angle) / 100.0).to_radians()
+  reading.distance is some(distance)
+    and point.angle == reading.angle
+    and point.distance == F64(distance)
+    and identical(point.x, F64(distance) * direction.cos())
+    and identical(point.y, F64(distance) * direction.sin())
 }
 
 spec fn hides_missing_echoes(sweep: Sweep) -> Bool {

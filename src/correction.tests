@@ -78,3 +78,11 @@ test "a black post is in a blind sector, however far along the beam it stood" {
   expect sweep.is_blind(to_bearing(range.atan2(-driven_since)))
   expect not sweep.is_blind(8800) and not sweep.is_blind(12_700)
 }
+
+test "an uncorrected point has exactly its reading's distance and angle" {
+  sweep = Sweep.of(revolution(degree => 1000 + degree), WheelLog.new(), robot)
+  expect sweep.points.map(point => (Int(point.angle), point.distance))
+    == List.filled_by(360, degree => (degree * 100, F64(1000 + degree)))
+
+  expect sweep.points[90].is_at(0.0, 1090.0) and sweep.points[180].is_at(-1180.0, 0.0)
+}
