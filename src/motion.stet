@@ -3,7 +3,7 @@
 import ./readings { Micros, to_radians }
 import ./revolutions { Revolution }
 import ./settings { Settings }
-import ./wheels { WheelSample }
+import ./wheels { WheelSample, is_in_order }
 
 // A place in millimeters, and a heading in radians. The heading isn't wrapped, so it counts turns.
 pub data Pose { x: F64 = 0.0, y: F64 = 0.0, heading: F64 = 0.0 }
@@ -14,10 +14,13 @@ pub fn sensor_poses(
   samples: [WheelSample],
   settings: Settings,
 ) -> List<Pose> {
-  proved require samples.size > 0
+  proved require samples.size > 0 and is_in_order(samples)
   proved require samples[0].time <= revolution.start_time()
   proved require revolution.end_time() <= samples[samples.size - 1].time
   claim result.size == revolution.readings.size
+  claim every i, reading in revolution.readings {
+    identical(result[i], pose_at(reading.time, revolution.end_time(), samples, settings))
+  }
 
   mount = Pose {
     x: settings.sensor_forward,
@@ -27,13 +30,24 @@ pub fn sensor_poses(
 
   // Each sweep starts afresh from its first sample, so rounding can't build up over a long run.
   var poses = List<Pose>(), at = 0, robot_at_sample = Pose {}
-  for reading in revolution.readings {
+  for i, reading in revolution.readings {
+    invariant poses.size == i and 0 <= at < samples.size
+    invariant every later in revolution.readings[i..] { samples[at].time <= later.time }
+    invariant identical(robot_at_sample, robot_after(samples, at, settings))
+    invariant every j in 0..i {
+      identical(poses[j], sensor_at(revolution.readings[j].time, samples, settings))
+    }
+
     while at + 1 < samples.size and samples[at + 1].time <= reading.time {
+      invariant 0 <= at < samples.size and samples[at].time <= reading.time
+      invariant identical(robot_at_sample, robot_after(samples, at, settings))
+
       next = samples[at + 1]
       robot_at_sample = robot_at_sample.then(driven(samples[at], next, next.time, settings))
       at += 1
     }
 
+    prove samples.find_last_where(sample => sample.time <= reading.time) == at
     since_sample = match samples.get(at + 1) {
       some(next) => driven(samples[at], next, reading.time, settings)
       none => Pose {}
@@ -71,4 +85,30 @@ fn Pose.then(self, move: Pose) -> Pose {
 
 fn Pose.seen_from(self, viewer: Pose) -> Pose {
   Pose { heading: -viewer.heading }.then(Pose { ..self, x: @x - viewer.x, y: @y - viewer.y })
+}
+
+// Where the sensor was at `time`, as seen from where it was at `end`.
+pub spec fn pose_at(time: Micros, end: Micros, samples: [WheelSample], settings: Settings) -> Pose {
+  opaque
+  sensor_at(time, samples, settings).seen_from(sensor_at(end, samples, settings))
+}
+
+// Where the sensor was at `time`, as seen from where the robot was at the first sample.
+spec fn sensor_at(time: Micros, samples: [WheelSample], settings: Settings) -> Pose {
+  at = samples.find_last_where(sample => sample.time <= time) else return Pose {}
+  since = if at + 1 < samples.size {
+    driven(samples[at], samples[at + 1], time, settings)
+  } else {
+    Pose {}
+  }
+
+  heading = (F64(settings.sensor_heading) / 100.0).to_radians()
+  mount = Pose { x: settings.sensor_forward, y: settings.sensor_left, heading }
+  robot_after(samples, at, settings).then(since).then(mount)
+}
+
+spec fn robot_after(samples: [WheelSample], steps: Int, settings: Settings) -> Pose {
+  if steps <= 0 or steps >= samples.size { return Pose {} }
+  (from, to) = (samples[steps - 1], samples[steps])
+  robot_after(samples, steps - 1, settings).then(driven(from, to, to.time, settings))
 }

@@ -52,6 +52,7 @@ pub fn WheelLog.covering(self, start: Micros, end: Micros, settings: Settings) -
   claim succeeds == is_covered(@samples, start, end, settings)
   claim if succeeds {
     spans(result, start, end, settings)
+      and is_in_order(result)
       and any i in 0..@samples.size, j in i..@samples.size { result == @samples[i..j + 1] }
   }
 
