@@ -6,6 +6,7 @@ must only panic explicitly
 import ./src/correction { Sweep, is_honest }
 import ./src/history { History, readings_add_up }
 import ./src/packets { Packet, SpinRate }
+import ./src/placement { older_samples_change_nothing }
 import ./src/readings { Micros, Reading }
 import ./src/revolutions { Revolution, Splitter }
 import ./src/settings { Settings }
@@ -186,9 +187,7 @@ fn Builder.release(edit self, count: Size) {
     revolution => revolution.readings,
   )
   prove every sweep in released { @history.bears_out(sweep) } by {
-    wheels.stays_covered(
-      @wheels.samples, @history.run.samples, sweep.start_time, sweep.end_time, @settings,
-    )
+    older_samples_change_nothing(sweep, @wheels.samples, @history.run.samples, @settings)
   }
 
   @ready.append(released)

@@ -1,7 +1,10 @@
 // Turns a revolution into a finished sweep.
 
 import ./blind { Ray, RayBearing, blind_sectors }
-import ./motion { Pose, sensor_poses }
+import ./motion { Pose, pose_at, sensor_poses }
+import ./placement {
+  beam_of, is_corrected_from, is_corrected_with, is_echo_of, is_ray_of, is_seen_from,
+}
 import ./readings { Angle, Distance, Micros, Reading, full_turn, to_radians }
 import ./revolutions { Revolution }
 import ./sectors { Sector, covers, is_in_sectors }
@@ -48,6 +51,7 @@ pub fn Sweep.of(revolution: Revolution, log: WheelLog, settings: Settings) -> Sw
   claim (result.correction is :corrected)
     == is_covered(log.samples, result.start_time, result.end_time, settings)
 
+  claim if result.correction is :corrected { is_corrected_from(result, log.samples, settings) }
   claim is_honest(result, settings.max_angle_gap)
 
   readings = revolution.readings
@@ -58,7 +62,13 @@ pub fn Sweep.of(revolution: Revolution, log: WheelLog, settings: Settings) -> Sw
 
   poses = sensor_poses(revolution, samples, settings)
   rays = List.filled_by(readings.size, i => moved_ray(readings[i], poses[i], settings.min_range))
-  assemble(revolution, :corrected, poses, rays, settings)
+  sweep = assemble(revolution, :corrected, poses, rays, settings)
+  prove identical(
+    poses,
+    readings.map(reading => pose_at(reading.time, end_time, samples, settings)),
+  )
+  prove is_corrected_with(sweep, samples, settings)
+  sweep
 }
 
 fn assemble(
@@ -69,7 +79,17 @@ fn assemble(
   settings: Settings,
 ) -> Sweep {
   proved require rays.size == revolution.readings.size
-  proved require if correction is :corrected { poses.size == rays.size }
+  proved require if correction is :corrected {
+    poses.size == rays.size and every i, ray in rays {
+      is_ray_of(
+        ray,
+        beam_of(revolution.readings[i], poses[i]),
+        revolution.readings[i].distance,
+        settings.min_range,
+      )
+    }
+  }
+
   proved require every i, ray in rays {
     (ray.echo is none) == (revolution.readings[i].distance is none)
   }
@@ -79,13 +99,17 @@ fn assemble(
   }
 
   claim result.readings == revolution.readings and result.correction == correction
+  claim if correction is :corrected { is_seen_from(result, poses, settings.min_range) }
   claim is_honest(result, settings.max_angle_gap)
 
   var points = List<Point>()
   for i, reading in revolution.readings {
     invariant has_points_for_echoes(points, revolution.readings[..i])
-    invariant if correction is :uncorrected(_) {
-      every point in points { is_as_reported(point, revolution.readings[point.reading]) }
+    invariant every point in points {
+      match correction {
+        :corrected => is_echo_of(point, revolution.readings[point.reading], poses[point.reading])
+        :uncorrected(_) => is_as_reported(point, revolution.readings[point.reading])
+      }
     }
 
     invariant every ray in rays[..i] {
@@ -138,7 +162,7 @@ fn reported_ray(reading: Reading) -> Ray {
 
 // Returns how a beam that was fired from `pose` looks from the origin.
 fn moved_ray(reading: Reading, pose: Pose, min_range: F64) -> Ray {
-  claim (result.echo is none) == (reading.distance is none)
+  claim is_ray_of(result, beam_of(reading, pose), reading.distance, min_range)
 
   // Where the beam began, measured along it and to its left.
   direction = to_radians(reading.angle) + pose.heading

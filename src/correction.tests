@@ -86,3 +86,37 @@ test "an uncorrected point has exactly its reading's distance and angle" {
 
   expect sweep.points[90].is_at(0.0, 1090.0) and sweep.points[180].is_at(-1180.0, 0.0)
 }
+
+type Ticks = i32 where -180 <= it <= 180
+type Degree = Int where 0 <= it < 360
+type Range = Int where 1 <= it <= 5000
+
+// The robot's path is worked out here as one arc, with none of the library's geometry.
+test "whatever swallowed a beam is never in an open direction" (
+  left: Ticks,
+  right: Ticks,
+  missing: Degree,
+  range: Range,
+  min_range: Range,
+) {
+  settings = Settings { ..robot, min_range: F64(min_range) }
+  gappy = revolution(degree => if degree == missing { none } else { 3000 })
+  sweep = Sweep.of(gappy, rolling(left, right), settings)
+  expect sweep.correction == :corrected
+
+  // Where the robot ended up, and where the obstacle is, from where the beam was fired.
+  share = F64(359 - missing) / 359.0
+  (arc, turn) = (share * F64(left + right) / 2.0, share * F64(right - left) / 200.0)
+  (end_x, end_y) = if turn == 0.0 {
+    (arc, 0.0)
+  } else {
+    (arc / turn * turn.sin(), arc / turn * (1.0 - turn.cos()))
+  }
+
+  beam = F64(missing).to_radians()
+  (x, y) = (F64(range) * beam.cos() - end_x, F64(range) * beam.sin() - end_y)
+
+  if x.hypot(y) > max(settings.min_range, end_x.hypot(end_y)) {
+    expect sweep.is_blind(to_bearing(y.atan2(x) - turn))
+  }
+}

@@ -5,9 +5,10 @@
 // lists those as not proved.
 
 import ./correction { Sweep }
+import ./placement { is_corrected_from }
 import ./readings { Micros, Reading }
 import ./settings { Settings }
-import ./wheels { WheelSample, is_covered }
+import ./wheels { WheelSample }
 
 // What arrived over a stretch in which neither stream's time went back.
 pub spec data Run { readings: List<Reading> = [], samples: List<WheelSample> = [] }
@@ -39,7 +40,7 @@ pub spec fn History.with_sample(self, sample: WheelSample) -> History {
 
 spec fn History.restarted(self) -> History { History { ..self, past: @past + [@run], run: Run {} } }
 
-// A corrected sweep's readings, and wheel samples that cover them, all came in the same run.
+// A corrected sweep's readings, and the wheel samples that it was corrected with, came in one run.
 pub spec fn History.bears_out(self, sweep: Sweep) -> Bool {
   sweep.correction is :uncorrected(_)
     or @run.corrects(sweep, @settings)
@@ -47,7 +48,7 @@ pub spec fn History.bears_out(self, sweep: Sweep) -> Bool {
 }
 
 pub spec fn Run.corrects(self, sweep: Sweep, settings: Settings) -> Bool {
-  @has_all(sweep.readings) and is_covered(@samples, sweep.start_time, sweep.end_time, settings)
+  @has_all(sweep.readings) and is_corrected_from(sweep, @samples, settings)
 }
 
 pub spec fn Run.has_all(self, readings: [Reading]) -> Bool {

@@ -115,24 +115,3 @@ spec fn can_follow(from: WheelSample, to: WheelSample, settings: Settings) -> Bo
 pub spec fn is_end_of<T: Exact>(part: [T], whole: [T]) -> Bool {
   part.size <= whole.size and part == whole[whole.size - part.size..]
 }
-
-pub proof fn stays_covered(
-  part: [WheelSample],
-  whole: [WheelSample],
-  start: Int,
-  end: Int,
-  settings: Settings,
-) {
-  require is_end_of(part, whole)
-  claim if is_covered(part, start, end, settings) { is_covered(whole, start, end, settings) }
-
-  spec dropped = whole.size - part.size
-  prove every first in 0..part.size, last in first..part.size {
-    if spans(part[first..last + 1], start, end, settings) {
-      is_covered(whole, start, end, settings)
-    }
-  } by {
-    prove part[first..last + 1] == whole[dropped + first..dropped + last + 1]
-    prove spans(whole[dropped + first..dropped + last + 1], start, end, settings)
-  }
-}
