@@ -30,18 +30,38 @@ pub type Builder {
   history: ProofOnly<History>,
 }
   claim identical(@settings, @history.settings)
+  claim @splitter.max_sweep_time == @settings.max_sweep_time
+  claim @timeline.max_lag == @settings.max_lag
   claim @timeline.sensor_time == @history.sensor_time
   claim @timeline.wheel_time == @history.wheel_time
   claim @wheels.samples.is_empty() or @wheels.latest_time() == @timeline.wheel_time
   claim is_end_of(@wheels.samples, @history.run.samples)
   claim @history.run.has_all(@splitter.open)
   claim every revolution in @waiting { @history.run.has_all(revolution.readings) }
+  claim every revolution in @waiting {
+    revolution.end_time() - revolution.start_time() <= @settings.max_sweep_time
+  }
+  claim every sweep in @ready {
+    sweep.end_time - sweep.start_time <= @settings.max_sweep_time
+  }
   claim every sweep in @ready { is_honest(sweep, @settings.max_angle_gap) }
   claim every sweep in @ready { @history.bears_out(sweep) }
 
 // The readings that have arrived and haven't been handed over, oldest first.
 spec fn Builder.held(self) -> [Reading] {
   readings_of(@ready) + @waiting.flat_map(revolution => revolution.readings) + @splitter.open
+}
+
+// The oldest revolution that's waiting has a reason to.
+spec fn Builder.is_prompt(self) -> Bool {
+  if @waiting.first() is some(oldest) { @has_to_wait(oldest) } else { true }
+}
+
+// The wheels haven't reached its end, and the sensor has gone on for no more than `max_lag`.
+spec fn Builder.has_to_wait(self, revolution: Revolution) -> Bool {
+  end = revolution.readings[revolution.readings.size - 1].time
+  (every sample in @wheels.samples { sample.time < end })
+    and (@timeline.sensor_time else 0) <= end + @settings.max_lag
 }
 
 spec fn readings_of(sweeps: [Sweep]) -> [Reading] { sweeps.flat_map(sweep => sweep.readings) }
@@ -65,11 +85,13 @@ export fn Builder.push_bytes(edit self, bytes: [u8]) {
   claim @held() == (old self).held() + readings_in(packets_in(stream))
   claim identical(@history, (old @history).with_readings(readings_in(packets_in(stream))))
   claim @decoder.unread == leftover(stream)
+  claim if (old self).is_prompt() { @is_prompt() }
 
   found = @decoder.push(bytes)
   for at, packet in found {
     invariant @held() == (old self).held() + readings_in(found[..at])
     invariant identical(@history, (old @history).with_readings(readings_in(found[..at])))
+    invariant if (old self).is_prompt() { @is_prompt() }
 
     proof readings_add_up(old @history, readings_in(found[..at]), packet.readings)
     @add_packet(packet)
@@ -81,7 +103,7 @@ export fn Builder.push_bytes(edit self, bytes: [u8]) {
 export fn Builder.push_wheels(edit self, time: Int, left: i32, right: i32) fails BadWheelTime {
   claim @held() == (old self).held() and @decoder.unread == old @decoder.unread
   claim fails == (time < 0 or time > 1 << 62 or old @timeline.wheel_time == time)
-  claim if fails { identical(self, old self) }
+  claim if fails { identical(self, old self) } else { @is_prompt() }
   claim if succeeds {
     identical(@history, (old @history).with_sample(WheelSample { time, left, right }))
   }
@@ -101,6 +123,11 @@ export fn Builder.push_wheels(edit self, time: Int, left: i32, right: i32) fails
 export fn Builder.take_sweeps(edit self) -> List<Sweep> {
   claim readings_of(result) + @held() == (old self).held()
   claim @ready.is_empty() and @decoder.unread == old @decoder.unread
+  claim if (old self).is_prompt() { @is_prompt() }
+  claim every sweep in result {
+    sweep.end_time - sweep.start_time <= @settings.max_sweep_time
+  }
+
   claim every sweep in result { is_honest(sweep, @settings.max_angle_gap) }
   claim every sweep in result { @history.bears_out(sweep) }
   claim identical(@history, old @history)
@@ -125,6 +152,7 @@ export fn Builder.line_counts(self) -> LineCounts { @decoder.counts }
 fn Builder.add_packet(edit self, packet: Packet) {
   claim @held() == (old self).held() + packet.readings and @decoder.unread == old @decoder.unread
   claim identical(@history, (old @history).with_readings(packet.readings))
+  claim @is_prompt()
 
   for at, reading in packet.readings {
     invariant identical(@history, (old @history).with_readings(packet.readings[..at]))
@@ -160,6 +188,12 @@ fn Builder.restart_clock(edit self) {
 fn Builder.release_due(edit self) {
   claim @held() == (old self).held() and @decoder.unread == old @decoder.unread
   claim identical(@history, old @history)
+  claim @is_prompt()
+
+  // No revolution is given up on early.
+  claim every revolution in (old @waiting)[..old @waiting.size - @waiting.size] {
+    not (old self).has_to_wait(revolution)
+  }
 
   @release(@waiting.find_where(revolution => not @is_due(revolution)) else @waiting.size)
 }
@@ -173,7 +207,8 @@ fn Builder.is_due(self, revolution: Revolution) -> Bool {
 // Makes sweeps of the oldest `count` revolutions that are waiting.
 fn Builder.release(edit self, count: Size) {
   proved require count <= @waiting.size
-  claim @held() == (old self).held() and @waiting.size == old @waiting.size - count
+  claim @held() == (old self).held() and @waiting == (old @waiting)[count..]
+  claim is_end_of(@wheels.samples, old @wheels.samples)
   claim identical(self, Builder { ..old self, waiting: @waiting, ready: @ready, wheels: @wheels })
 
   // This leaves no doubtful sample, and none from which a doubtful reading could be corrected.

@@ -12,11 +12,12 @@ pub fn Revolution.start_time(self) -> Micros { @readings[0].time }
 pub fn Revolution.end_time(self) -> Micros { @readings[@readings.size - 1].time }
 
 pub type Splitter {
-  max_sweep_time: Interval,
+  pub readonly max_sweep_time: Interval,
   // The readings of the revolution that's under way.
   pub readonly open: List<Reading> = [],
 }
   claim is_in_order(@open)
+  claim every reading in @open { reading.time - @open[0].time <= @max_sweep_time }
 
 pub fn Splitter.new(max_sweep_time: Interval) -> Splitter { Splitter { max_sweep_time } }
 
@@ -28,7 +29,7 @@ pub fn Splitter.add(edit self, reading: Reading, spin_rate: SpinRate) -> Revolut
   }
 
   // A sensor that stalls can't hold back its readings, or fill the memory with them.
-  claim reading.time - @open[0].time <= @max_sweep_time
+  claim reading.time - @open[0].time <= @max_sweep_time and @max_sweep_time == old @max_sweep_time
 
   // A revolution never runs on past zero.
   claim if (old @open).last() is some(previous) and reading.angle < previous.angle - half_turn {
