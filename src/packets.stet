@@ -42,6 +42,10 @@ pub fn parse(frame: [u8]) -> Packet? {
     }
   }
 
+  claim if result is some(packet) {
+    every i, reading in packet.readings { is_evenly_spaced(reading, i, frame) }
+  }
+
   if not has_marker(frame) { return none }
   if frame.le32(checksum_offset) != crc.crc32(0, frame[..checksum_offset]) { return none }
 
@@ -79,4 +83,16 @@ spec fn is_valid(frame: [u8]) -> Bool {
     and first < 36_000
     and last < 36_000
     and (Int(last) - Int(first)).floor_mod(36_000) < 18_000
+}
+
+// Reading `i` is `i` intervals after the first, and `i` fifteenths of the way round to the last
+// angle, rounded down.
+spec fn is_evenly_spaced(reading: Reading, i: Int, frame: [u8]) -> Bool {
+  frame.le64(2) is some(time)
+    and frame.le16(10) is some(interval)
+    and frame.le16(12) is some(first)
+    and frame.le16(14) is some(last)
+    and reading.time == time + i * Int(interval)
+    and (reading.angle - Int(first)).floor_mod(36_000)
+      == i * (Int(last) - Int(first)).floor_mod(36_000) / 15
 }
