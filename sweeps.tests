@@ -39,6 +39,15 @@ test "a packet that straddles zero is shared between two sweeps" {
   expect builder.line_counts() == LineCounts { good_packets: 23 }
 }
 
+test "a sweep ends if zero went by while packets were lost, though the angle is higher" {
+  var builder = Builder(robot)
+  builder.spin(0, 2)
+  builder.spin(10, 11)
+  builder.spin(35, 36)
+  builder.flush()
+  expect builder.take_sweeps().map(sweep => sweep.readings.size) == [48, 16]
+}
+
 test "a sweep waits until the wheels have caught up with it" {
   var builder = Builder(robot)
   builder.spin(0, 30)

@@ -54,3 +54,9 @@ test "forgetting keeps the sample that a later sweep would start from" {
   log.forget_before(each(20, 29))
   expect log.samples.map(sample => sample.time) == [20, 30, 40]
 }
+
+test "forgetting through a time drops the sample at that time too" {
+  var log = parked_at([10, 20, 30])
+  log.forget_through(each(20, 29))
+  expect log.samples.map(sample => sample.time) == [30]
+}
