@@ -90,8 +90,9 @@ export fn Builder.push_bytes(edit self, bytes: [u8]) {
   found = @decoder.push(bytes)
   for at, packet in found {
     invariant @held() == (old self).held() + readings_in(found[..at])
+
+    // The history has the packets so far, and the lemma joins this one's readings on.
     invariant identical(@history, (old @history).with_readings(readings_in(found[..at])))
-    invariant if (old self).is_prompt() { @is_prompt() }
 
     proof readings_add_up(old @history, readings_in(found[..at]), packet.readings)
     @add_packet(packet)
@@ -154,11 +155,7 @@ fn Builder.add_packet(edit self, packet: Packet) {
   claim identical(@history, (old @history).with_readings(packet.readings))
   claim @is_prompt()
 
-  for at, reading in packet.readings {
-    invariant identical(@history, (old @history).with_readings(packet.readings[..at]))
-
-    @add_reading(reading, packet.spin_rate)
-  }
+  for reading in packet.readings { @add_reading(reading, packet.spin_rate) }
 
   @release_due()
 }

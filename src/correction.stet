@@ -67,7 +67,6 @@ pub fn Sweep.of(revolution: Revolution, log: WheelLog, settings: Settings) -> Sw
     poses,
     readings.map(reading => pose_at(reading.time, end_time, samples, settings)),
   )
-  prove is_corrected_with(sweep, samples, settings)
   sweep
 }
 

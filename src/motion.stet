@@ -32,7 +32,6 @@ pub fn sensor_poses(
   var poses = List<Pose>(), at = 0, robot_at_sample = Pose {}
   for i, reading in revolution.readings {
     invariant poses.size == i and 0 <= at < samples.size
-    invariant every later in revolution.readings[i..] { samples[at].time <= later.time }
     invariant identical(robot_at_sample, robot_after(samples, at, settings))
     invariant every j in 0..i {
       identical(poses[j], sensor_at(revolution.readings[j].time, samples, settings))
@@ -47,7 +46,6 @@ pub fn sensor_poses(
       at += 1
     }
 
-    prove samples.find_last_where(sample => sample.time <= reading.time) == at
     since_sample = match samples.get(at + 1) {
       some(next) => driven(samples[at], next, reading.time, settings)
       none => Pose {}

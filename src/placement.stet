@@ -102,6 +102,5 @@ pub proof fn older_samples_change_nothing(
     }
   } by {
     prove part[first..last + 1] == whole[dropped + first..dropped + last + 1]
-    prove is_corrected_with(sweep, whole[dropped + first..dropped + last + 1], settings)
   }
 }
