@@ -5,16 +5,18 @@
   Here each packet carries its own time, and the control program has to give wheel times on that
   same clock. The library can't detect a small offset between the two.
 - **Can the clock restart without either stream's time going back?** That's the only sign of a
-  restart that the library has. It misses one if both streams stay silent until the new clock has
-  passed their last times, and can take two restarts within `max_lag` for one. A control program that
-  knows of a restart can flush, take the sweeps and start a new builder.
+  restart that the library has. A stream that stays silent until the new clock has passed its last time
+  doesn't show it, so a sweep can be corrected across the restart until the other stream does. Two
+  restarts within `max_lag` can also be taken for one. A control program that knows of a restart can
+  flush, take the sweeps and start a new builder.
 - **How does the robot steer?** It's taken to have a left and a right driven wheel, on a flat floor,
   with no slip.
 
 ## Rules that must always hold
 1. Every valid reading belongs to exactly one sweep, even when a packet straddles the zero angle.
 2. A missing echo is never reported as open space.
-3. A sweep without wheel data covering it is labeled uncorrected.
+3. A sweep without wheel data covering it is labeled uncorrected. Samples with a gap or a jump between
+   them don't cover it, and nor do samples from the other side of a clock restart.
 4. In a corrected sweep a straight wall is straight, and lies where it would appear from the sweep's
    final position.
 5. A damaged packet gives no readings, and costs none of the good packets around it, however the
@@ -38,7 +40,7 @@
 - After one stream goes back, what the other sends may still be from before the restart. Such
   readings are uncorrected, and such wheel samples correct nothing. That lasts until the other stream
   goes back too, or gives a time more than `max_lag` before the old clock's last, or the first has
-  run on for more than `max_lag`.
+  run on for more than `max_lag`. If the other only goes back later than that, it's a new restart.
 - A wheel sample with the same time as the one before it is refused.
 - Wheel samples are kept for `max_sweep_time` plus `max_lag`. So a recording has to be replayed with
   its two streams interleaved, and a sweep that a silent sensor leaves open for longer than that is

@@ -58,6 +58,8 @@ void each_loop(void) {
 - **Units** are millimeters, microseconds, and hundredths of a degree counterclockwise. x is toward
   the sensor's zero mark, and y is to its left.
 - **Wheel times have to be on the same clock as the times in the packets.**
+- **A time that goes back, in either stream, is taken as a restart of that clock.** The sweep that's
+  under way ends there, and the next few may be uncorrected.
 - **Take the sweeps regularly.** None is ever dropped, and one of 500 readings holds about 55 KB.
 - **Call `sweeps_Builder_flush` when the sensor stops or goes quiet,** to get the last readings. The
   library has no clock of its own. `sweeps_drop_Builder` frees the builder.
@@ -93,24 +95,51 @@ A packet is 52 bytes, and its numbers are little-endian. hosts/c/robot.c writes 
 | 48 | 4 | The CRC-32 (as in zlib) of the 48 bytes before it |
 
 ## What's proved
-- A packet is accepted exactly when it fits that table. The same packets are found however the
-  bytes are split between calls.
+**Packets and readings**
+- A packet is accepted exactly when it fits that table, and each reading gets the time, angle and
+  distance that the table gives it. The same packets are found however the bytes are split.
+- A good packet is found whatever damage is around it, unless bytes that run into it happen to pass
+  for a packet, checksum and all.
 - Every reading of those packets is handed over in exactly one sweep, unchanged and in order, or is
   still held. After a flush, all that are held are ready to take.
-- A missing echo never becomes a distance or a point. In an uncorrected sweep its angle is blind.
+- No sweep lasts longer than `max_sweep_time`. The oldest finished revolution waits for the wheels
+  only until the sensor has gone more than `max_lag` past its end.
+
+**Labels**
+- A sweep is labeled corrected only if wheel samples that you pushed, one after another, span it from
+  its first reading to its last. No two neighbors are more than `max_wheel_gap` apart, and between
+  them neither count changes by more than `max_wheel_speed` allows, plus a tick.
+- Neither stream's time went back between those samples and the sweep's readings. This goes by the
+  order in which they were pushed, so data that was still on its way at a restart is only tested.
+- A wheel sample is refused exactly when its time is out of range or the same as the last one.
+
+**Points and blind sectors**
+- Each reading with an echo has exactly one point, in order. A missing echo never becomes a distance
+  or a point.
 - In any sweep, a direction is blind unless there's a point within `max_angle_gap` of it.
-- A sweep is labeled corrected only if each of its readings lies between two wheel samples that you
-  pushed, and that are at most `max_wheel_gap` apart.
-- No index is out of range and no integer overflows, short of counting 2^56 packets or bytes.
+- In an uncorrected sweep, each point has its reading's own distance and angle, and each missing
+  echo's angle is blind.
+- In a corrected sweep, each point is its own reading's echo, and each missing echo's beam is blind
+  from `min_range` outward, or from as far as the sensor has moved since if that's more. Both are
+  placed from the pose that those same wheel samples give for that reading's time. The proof stops at
+  the formulas in src/placement.stet and src/motion.stet. That they're the right geometry is only
+  tested.
+
+No index is out of range and no integer overflows, short of counting 2^56 packets or bytes.
 
 ## What's only tested
-- All of the geometry: that corrected points land on the walls, and that a missing echo's blind
-  sector is moved to the right place. hosts/c/tests.c drives 1,000 simulated robots with different
-  mounts, speeds and turns, and one for an hour. Every corrected point has to be within 3 mm of a
-  wall, and a black post has to be in a blind sector. No real sensor has been tried.
-- Each reading's time and angle within its packet, and where one revolution ends and the next begins.
-- That a sweep with good wheel data does get corrected, and isn't blind without cause.
-- When sweeps become ready, and what happens when a counter jumps or a clock restarts.
+- The geometry: that corrected points land on the walls, and that what swallowed a beam is in a blind
+  sector. hosts/c/tests.c drives 1,000 simulated robots with different mounts, speeds and turns, and
+  one for an hour. Every corrected point has to be within 3 mm of a wall, and a black post has to be
+  in a blind sector. No real sensor has been tried.
+- That data from before a restart which arrives after it is never used in a correction, and that
+  correction then resumes. tests/restarts.tests generates lags and silences for either stream. Some
+  restarts can't be seen at all, as NOTES.md says.
+- Where one revolution ends and the next begins.
+- That a sweep waits for its wheel data, that the builder keeps that data for long enough, and so
+  that a sweep with good data does get corrected. Also the reason that an uncorrected sweep gives.
+- That blind sectors are in order, and that nothing is blind without cause.
+- That each setting takes effect, beyond what's proved above (tests/settings.tests).
 
 That a computed bearing fits in an integer is checked on every call. The settings' ranges leave it
 room, and a test tries the fastest turn that they allow. Running out of memory aborts the program.
