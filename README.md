@@ -132,9 +132,9 @@ No index is out of range and no integer overflows, short of counting 2^56 packet
   sector. hosts/c/tests.c drives 1,000 simulated robots with different mounts, speeds and turns, and
   one for an hour. Every corrected point has to be within 3 mm of a wall, and a black post has to be
   in a blind sector. No real sensor has been tried.
-- That data from before a restart which arrives after it is never used in a correction, and that
-  correction then resumes. tests/restarts.tests generates lags and silences for either stream. Some
-  restarts can't be seen at all, as NOTES.md says.
+- That data from before a restart which arrives up to `max_lag` after it is never used in a
+  correction, and that correction then resumes. tests/restarts.tests generates lags and silences for
+  either stream. Some restarts can't be seen at all, as NOTES.md says.
 - Where one revolution ends and the next begins.
 - That a sweep waits for its wheel data, that the builder keeps that data for long enough, and so
   that a sweep with good data does get corrected. Also the reason that an uncorrected sweep gives.
