@@ -47,3 +47,12 @@ test "a marker among the distances doesn't split a packet" {
   expect decoder.push(Fields { distances: [0x5aa5; 16] }.bytes()).size == 1
   expect decoder.counts == LineCounts { good_packets: 1 }
 }
+
+test "a packet that lost its last byte doesn't cost the next one, which begins with that byte" {
+  cut = Fields { time: 43 }.bytes()
+  expect cut[51] == 0xa5
+
+  var decoder = Decoder.new()
+  expect start_times(decoder.push(cut[..51] + Fields { time: 9000 }.bytes())) == [43, 9000]
+  expect decoder.counts == LineCounts { good_packets: 2 }
+}
