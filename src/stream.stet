@@ -80,28 +80,27 @@ pub proof fn splitting_changes_nothing(first: [u8], second: [u8]) {
   }
 }
 
-// The good packet at `at` is found whatever damage is around it, unless some bytes that begin
-// earlier and run into it happen to pass for a packet too.
+// The good packet at `at` is found whatever damage is around it, unless it begins among the first
+// 48 bytes of something that passes for a packet. Four of its bytes would have to be that checksum.
 pub proof fn damage_costs_no_good_packet(bytes: [u8], at: Int, packet: Packet) {
-  require 0 <= at <= bytes.size - packet_size and no_packet_runs_over(bytes, at)
+  require 0 <= at <= bytes.size - packet_size and no_data_runs_over(bytes, at)
   require packets.parse(bytes[at..at + packet_size]) == packet
-  claim packets_in(bytes)
-    == packets_in(bytes[..at]) + [packet] + packets_in(bytes[at + packet_size..])
+  claim packets_in(bytes) == packets_in(bytes[..at + 4]) + [packet] + packets_in(bytes[at + 48..])
 
   search_stops_at(bytes, 0, at)
 }
 
-pub spec fn no_packet_runs_over(bytes: [u8], at: Int) -> Bool {
+pub spec fn no_data_runs_over(bytes: [u8], at: Int) -> Bool {
   every start in 0..=bytes.size - packet_size {
-    if start < at < start + packet_size { packets.parse(bytes[start..start + packet_size]) is none }
+    if start < at < start + 48 { packets.parse(bytes[start..start + packet_size]) is none }
   }
 }
 
 proof fn search_stops_at(bytes: [u8], from: Int, at: Int) {
-  require 0 <= from <= at <= bytes.size - packet_size and no_packet_runs_over(bytes, at)
-  claim packets_in(bytes[from..]) == packets_in(bytes[from..at]) + packets_in(bytes[at..])
+  require 0 <= from <= at <= bytes.size - packet_size and no_data_runs_over(bytes, at)
+  claim packets_in(bytes[from..]) == packets_in(bytes[from..at + 4]) + packets_in(bytes[at..])
   decreases at - from
 
   if from < at { search_stops_at(bytes, from + 1, at) }
-  if from + packet_size <= at { search_stops_at(bytes, from + packet_size, at) }
+  if from + 48 <= at { search_stops_at(bytes, from + 48, at) }
 }

@@ -1,25 +1,54 @@
+import crc
 import ./wire { Fields }
 
 type Offset = Int where 0 <= it < packet_size
 type ChunkSize = Int where 1 <= it <= 200
-type Piece = good | cut_short(Offset) | damaged(Offset) | noise(List<u8>) | stray_marker
+type Likeness = Int where 1 <= it <= 4
+type Loss = Int where 0 <= it <= 4
+
+type Piece =
+  | good
+  | cut_short(Offset)
+  | damaged(Offset)
+  | noise(List<u8>)
+  | stray_marker
+  // A packet whose last bytes are those that the next packet would begin with, less some of them.
+  | lookalike(Likeness, Loss)
 
 fn start_times(found: [Packet]) -> List<Int> { found.map(packet => packet.readings[0].time) }
+fn packet_at(time: Int) -> List<u8> { Fields { time: u64(time) }.bytes() }
+
+// Returns a good packet that ends with these bytes. Its last two distances are chosen to suit, by
+// running the CRC backward.
+fn packet_ending_in(ending: [u8], time: Int) -> List<u8> {
+  checksum = concat([List.filled(4 - ending.size, u8(0)), ending])
+  var state = ~(checksum.le32(0) else panic("there are four bytes"))
+  for _ in 0..32 {
+    state = if state >> 31 == 1 { ((state ^ 0xedb8_8320) <<% 1) | 1 } else { state << 1 }
+  }
+
+  var packet = copy packet_at(time)[..44]
+  packet.put_le32(state ^ ~crc.crc32(0, packet))
+  packet + checksum
+}
 
 test "exactly the good packets are found, however the bytes are split" (
   pieces: List<Piece>,
   chunk_size: ChunkSize,
 ) {
-  var bytes = List<u8>(), expected = List<Int>()
-  for time, piece in pieces {
-    var packet = Fields { time: u64(time) }.bytes()
+  // It ends with a good packet, so that no byte is left to be judged.
+  var bytes = List<u8>(), sent = List<(Int, List<u8>)>()
+  for time, piece in pieces + [:good] {
+    var packet = match piece {
+      :lookalike(size, _) => packet_ending_in(packet_at(time + 1)[..size], time)
+      else => packet_at(time)
+    }
+
+    sent.push((bytes.size, packet))
     match piece {
-      :good => {
-        bytes.extend(packet)
-        expected.push(time)
-      }
-      // The whole checksum is cut off, so that the next piece can't happen to complete it.
-      :cut_short(size) => bytes.extend(packet[..min(size, packet_size - 4)])
+      :good => bytes.extend(packet)
+      :cut_short(size) => bytes.extend(packet[..size])
+      :lookalike(_, lost) => bytes.extend(packet[..packet_size - lost])
       :damaged(offset) => {
         packet[offset] ^= 0x10
         bytes.extend(packet)
@@ -29,9 +58,25 @@ test "exactly the good packets are found, however the bytes are split" (
     }
   }
 
+  // A packet is good if all of its bytes are where it was sent, whichever piece they came from.
+  var expected = List<Int>(), is_skipped = List.filled(bytes.size, true)
+  for time, (at, packet) in sent {
+    if bytes[at..].starts_with(packet) {
+      expected.push(time)
+      for i in at..at + packet_size { is_skipped[i] = false }
+    }
+  }
+
   var decoder = Decoder.new(), found = List<Packet>()
   for chunk in bytes.chunks(chunk_size) { found.append(decoder.push(chunk)) }
   expect start_times(found) == expected
+
+  skipped = List.filled_by(bytes.size, at => at).filter(at => is_skipped[at])
+  expect decoder.counts == LineCounts {
+    good_packets: expected.size,
+    bad_packets: skipped.count(at => bytes[at..].starts_with([0xa5, 0x5a])),
+    skipped_bytes: skipped.size,
+  }
 }
 
 test "a packet that follows a broken one comes out with its own last byte" {
