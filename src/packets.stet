@@ -17,7 +17,7 @@ export const readings_per_packet = 16
 
 const marker: [u8; 2] = [0xa5, 0x5a]
 const distances_offset = 16
-const checksum_offset = 48
+pub const checksum_offset = 48
 const steps = readings_per_packet - 1
 
 // Hundredths of a degree per second. The limit is half a turn at one reading a microsecond.

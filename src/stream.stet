@@ -1,6 +1,11 @@
 // Finds the packets in a stream of bytes that may be split anywhere, and may have noise in it.
+//
+// If a packet's last bytes are lost, the next packet's first may happen to be the same, as one byte
+// is once in 256 times. So the search goes on from a good packet's checksum, and not from its end.
 
-import ./packets { Packet, packet_size }
+import ./packets { Packet, checksum_offset, packet_size }
+
+const checksum_size = packet_size - checksum_offset
 
 // How healthy the serial line has been.
 pub data LineCounts {
@@ -14,8 +19,10 @@ pub data LineCounts {
 pub type Decoder {
   pub readonly unread: List<u8> = [],
   pub readonly counts: LineCounts = LineCounts {},
+  // How many of the first unread bytes are the end of a packet that's been found.
+  used: Size = 0,
 }
-  claim @unread.size < packet_size
+  claim @used <= checksum_size and @used <= @unread.size < packet_size
 
 pub fn Decoder.new() -> Decoder { Decoder {} }
 
@@ -24,11 +31,10 @@ pub fn Decoder.push(edit self, bytes: [u8]) -> List<Packet> {
   claim result == packets_in(old @unread + bytes)
   claim @unread == leftover(old @unread + bytes)
 
-  // Every byte is accounted for.
-  claim result.size * packet_size
-      + (@counts.skipped_bytes - old @counts.skipped_bytes)
-      + @unread.size
-    == old @unread.size + bytes.size
+  // Every byte is accounted for, and packets share no more than a checksum.
+  claim result.size * checksum_offset
+    <= bytes.size - (@bytes_in_no_packet() - (old self).bytes_in_no_packet())
+    <= result.size * packet_size
 
   claim @counts.good_packets == old @counts.good_packets + result.size
 
@@ -42,7 +48,11 @@ pub fn Decoder.push(edit self, bytes: [u8]) -> List<Packet> {
     if packets.parse(frame) is some(packet) {
       found.push(packet)
       @counts.good_packets += 1
-      at += packet_size
+      @used = checksum_size
+      at += checksum_offset
+    } else if @used > 0 {
+      @used -= 1
+      at += 1
     } else {
       // Only one byte is skipped, since a good packet may begin inside one that was cut short.
       if packets.has_marker(frame) { @counts.bad_packets += 1 }
@@ -55,18 +65,21 @@ pub fn Decoder.push(edit self, bytes: [u8]) -> List<Packet> {
   found
 }
 
+// The bytes that have been skipped, or are still to be judged.
+spec fn Decoder.bytes_in_no_packet(self) -> Int { @counts.skipped_bytes + @unread.size - @used }
+
 // The packets that a reader of the whole stream would find.
 pub spec fn packets_in(bytes: [u8]) -> [Packet] {
   if bytes.size < packet_size { return [] }
   packet = packets.parse(bytes[..packet_size]) else return packets_in(bytes[1..])
-  [packet] + packets_in(bytes[packet_size..])
+  [packet] + packets_in(bytes[48..])
 }
 
 // The bytes at the end of the stream that are too few to judge yet.
 pub spec fn leftover(bytes: [u8]) -> [u8] {
   if bytes.size < packet_size { return bytes }
   if packets.parse(bytes[..packet_size]) is none { return leftover(bytes[1..]) }
-  leftover(bytes[packet_size..])
+  leftover(bytes[48..])
 }
 
 // Two pushes do just what one push of all their bytes would.
@@ -76,7 +89,7 @@ pub proof fn splitting_changes_nothing(first: [u8], second: [u8]) {
 
   if first.size >= packet_size {
     splitting_changes_nothing(first[1..], second)
-    splitting_changes_nothing(first[packet_size..], second)
+    splitting_changes_nothing(first[48..], second)
   }
 }
 
