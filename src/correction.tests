@@ -79,6 +79,15 @@ test "a black post is in a blind sector, however far along the beam it stood" {
   expect not sweep.is_blind(8800) and not sweep.is_blind(12_700)
 }
 
+test "a black post that the robot has driven past is in a blind sector" {
+  // The beam went 20 degrees left of ahead, and the robot then drove on 283 mm. A post that's 50 mm
+  // or 480 mm along the beam ends up 237 mm or 235 mm away, which is further than `min_range`.
+  gappy = revolution(degree => if degree == 20 { none } else { 3000 })
+  sweep = Sweep.of(gappy, rolling(300, 300), Settings { ..robot, max_wheel_speed: 10_000.0 })
+  expect sweep.is_blind(each(17_586, 4438))
+  expect not sweep.is_blind(9000) and not sweep.is_blind(27_000)
+}
+
 test "an uncorrected point has exactly its reading's distance and angle" {
   sweep = Sweep.of(revolution(degree => 1000 + degree), WheelLog.new(), robot)
   expect sweep.points.map(point => (Int(point.angle), point.distance))
