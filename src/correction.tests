@@ -125,7 +125,51 @@ test "whatever swallowed a beam is never in an open direction" (
   beam = F64(missing).to_radians()
   (x, y) = (F64(range) * beam.cos() - end_x, F64(range) * beam.sin() - end_y)
 
-  if x.hypot(y) > max(settings.min_range, end_x.hypot(end_y)) {
-    expect sweep.is_blind(to_bearing(y.atan2(x) - turn))
+  if x.hypot(y) > settings.min_range { expect sweep.is_blind(to_bearing(y.atan2(x) - turn)) }
+}
+
+type Travel = i32 where -1000 <= it <= 1000
+type Lost = Int where 3 <= it <= 32
+
+// The sensor's heading turns the robot's straight path to any direction.
+test "whatever lost readings would have shown is never in an open direction" (
+  travel: Travel,
+  heading: Degree,
+  first_lost: Degree,
+  lost: Lost,
+  min_range: Range,
+) {
+  settings = Settings {
+    ..robot,
+    sensor_heading: heading * 100,
+    max_wheel_speed: 30_000.0,
+    min_range: F64(min_range / 10 + 1),
   }
+
+  // The first and last readings always arrive.
+  lost_degrees = List.filled_by(lost, i => first_lost + i).filter(degree => 0 < degree < 359)
+  var splitter = Splitter.new(1_000_000)
+  for reading in revolution(_ => 3000).readings {
+    if not lost_degrees.has(reading.angle / 100) { _ = splitter.add(reading, 1_000_000) }
+  }
+
+  gappy = splitter.finish() else panic("there are readings")
+  sweep = Sweep.of(gappy, rolling(travel, travel), settings)
+  expect sweep.correction == :corrected
+  if lost_degrees.size * 100 < settings.max_angle_gap { return }
+
+  for degree in lost_degrees {
+    (beam, forward) = (F64(degree).to_radians(), F64(-heading).to_radians())
+    driven = F64(travel) * F64(359 - degree) / 359.0
+    for range in 10..3000 by 10 {
+      x = F64(range) * beam.cos() - driven * forward.cos()
+      y = F64(range) * beam.sin() - driven * forward.sin()
+      if x.hypot(y) > settings.min_range { expect sweep.is_blind(to_bearing(y.atan2(x))) }
+    }
+  }
+}
+
+test "driving fast doesn't blind a sweep that has every echo" {
+  settings = Settings { ..robot, max_wheel_speed: 30_000.0, min_range: each(1.0, 200.0) }
+  expect Sweep.of(revolution(_ => 3000), rolling(500, 500), settings).blind.is_empty()
 }

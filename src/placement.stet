@@ -58,11 +58,21 @@ pub spec fn is_echo_of(point: Point, reading: Reading, pose: Pose) -> Bool {
     and point.angle == bearing.floor_mod(full_turn)
 }
 
-// Every bearing is blind from the beam's near end to its own direction, where its far end appears.
+// All of the beam is blind that's outside the circle of `min_range`. Its far end appears in its own
+// direction. If it began behind the circle, that's what comes before the circle and what's after.
 spec fn hides_beam(blind: [Sector], beam: Beam, min_range: F64) -> Bool {
-  beam.near_end(min_range) is some(near)
-    and rounded(beam.direction) is some(far)
-    and every bearing in min(near, far)..=max(near, far) { covers(blind, bearing) }
+  crossing = beam.crossing(min_range)
+  hides(blind, beam.near_end(min_range), rounded(beam.direction))
+    and if beam.along < -crossing {
+      hides(blind, beam.bearing_at(beam.along), beam.bearing_at(-crossing))
+        and hides(blind, beam.bearing_at(crossing), rounded(beam.direction))
+    }
+}
+
+spec fn hides(blind: [Sector], one_end: Int?, other_end: Int?) -> Bool {
+  one_end is some(a)
+    and other_end is some(b)
+    and every bearing in min(a, b)..=max(a, b) { covers(blind, bearing) }
 }
 
 pub spec fn is_ray_of(ray: Ray, beam: Beam, distance: Distance?, min_range: F64) -> Bool {
@@ -78,6 +88,11 @@ pub spec fn is_ray_of(ray: Ray, beam: Beam, distance: Distance?, min_range: F64)
 // more.
 spec fn Beam.near_end(self, min_range: F64) -> Int? {
   @bearing_at(max(min_range * min_range - @beside * @beside, @along * @along).sqrt())
+}
+
+// The beam's line is inside the circle of `min_range` for this far each side of its nearest point.
+spec fn Beam.crossing(self, min_range: F64) -> F64 {
+  max(min_range * min_range - @beside * @beside, 0.0).sqrt()
 }
 
 spec fn Beam.bearing_at(self, along: F64) -> Int? { rounded(@direction + @beside.atan2(along)) }

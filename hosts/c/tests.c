@@ -125,6 +125,27 @@ static void walls_are_straight_and_the_post_is_blind_for_any_mount_and_motion(vo
   EXPECT(missing_echoes > sweeps && blind_angles < sweeps * sweeps_full_turn / 5);
 }
 
+// These robots move further than min_range in a sweep, and pass within 400 mm of the post.
+static void a_post_that_was_driven_past_is_blind(void) {
+  srand(2);
+  int64_t missing_echoes = 0, blind_angles = 0, sweeps = 0;
+  for (int trial = 0; trial < 1000; trial++) {
+    build_robot(between(2000, 2500), 0);
+    robot.build.min_range = between(1, 100);
+    robot.build.sensor_heading = rand() % sweeps_full_turn;
+    robot.has_post = true;
+    robot.post_x = between(0, 2000);
+    robot.post_y = between(POST_RADIUS, 400) * (trial % 2 ? 1 : -1);
+
+    Totals totals = drive(1, 0, (Faults){0});
+    EXPECT(totals.sweeps == 10 && totals.uncorrected == 1);
+    missing_echoes += totals.missing_echoes;
+    blind_angles += totals.blind_angles;
+    sweeps += totals.sweeps;
+  }
+  EXPECT(missing_echoes > sweeps && blind_angles < sweeps * sweeps_full_turn / 2);
+}
+
 static void without_wheel_data_walls_are_bent_and_labeled_so(void) {
   build_robot(500, 2);
   Totals totals = drive(2, 0, (Faults){.wheels_silent_to = INT64_MAX});
@@ -152,6 +173,7 @@ static void an_hour_of_circling_loses_nothing(void) {
 
 int main(void) {
   walls_are_straight_and_the_post_is_blind_for_any_mount_and_motion();
+  a_post_that_was_driven_past_is_blind();
   without_wheel_data_walls_are_bent_and_labeled_so();
   correction_resumes_after_the_wheels_fall_silent();
   a_bad_setting_is_refused();
