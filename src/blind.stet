@@ -8,7 +8,11 @@ pub type RayBearing = Int where -(1 << 60) <= it <= 1 << 60
 
 // One reading's beam, as seen from the sweep's final position. If it was fired from somewhere else,
 // it's seen from the side, and so stretches over all the bearings between its two ends.
-pub data Ray { near: RayBearing, far: RayBearing, echo: RayBearing? }
+pub data Ray { near: RayBearing, far: RayBearing, echo: RayBearing?, passed: Passed? = none }
+
+// A beam that the sensor has since moved along or past. It's seen behind the sensor from its
+// `start` to its `entry` into the circle of `min_range`, and again from its `exit` outward.
+pub data Passed { start: RayBearing, entry: RayBearing, exit: RayBearing }
 
 fn Ray.lowest(self) -> RayBearing { min(min(@near, @far), @echo else @far) }
 fn Ray.highest(self) -> RayBearing { max(max(@near, @far), @echo else @far) }
@@ -35,8 +39,14 @@ pub fn blind_sectors(rays: [Ray], max_gap: Angle) -> List<Sector> {
 
     // The last ray's neighbor is the first one, a turn later.
     (next, shift) = if at + 1 < rays.size { (rays[at + 1], 0) } else { (rays[0], full_turn) }
-    if unseen_between(ray, next, shift, max_gap) is some((first, last)) {
-      add_arc(edit blind, first, last)
+    are_close = max(next.near - ray.near, next.far - ray.far) + shift <= max_gap
+    if are_close and ray.echo is some(from) and next.echo is some(to) {
+      // The robot may now look behind an edge that hid something from the beams.
+      if to + shift - from > max_gap { add_arc(edit blind, from, to + shift) }
+    } else {
+      add_arc(edit blind, ray.lowest(), next.highest() + shift)
+      add_passed(edit blind, ray)
+      add_passed(edit blind, next)
     }
   }
 
@@ -44,28 +54,37 @@ pub fn blind_sectors(rays: [Ray], max_gap: Angle) -> List<Sector> {
   prove every angle in 0..full_turn {
     covers(blind, angle) or has_echo_by(rays, angle, max_gap)
   } by {
-    spec passed = position(rays, 0) + (angle - position(rays, 0)).floor_mod(full_turn)
-    prove covers(blind, passed) or has_echo_by(rays, passed, max_gap)
+    spec bearing = position(rays, 0) + (angle - position(rays, 0)).floor_mod(full_turn)
+    prove covers(blind, bearing) or has_echo_by(rays, bearing, max_gap)
   }
 
   sectors.merged(blind)
 }
 
-// `shift` is added to each of the second ray's bearings.
-fn unseen_between(ray: Ray, next: Ray, shift: Int, max_gap: Angle) -> (Bearing, Bearing)? {
-  require 0 <= shift <= full_turn
-
-  are_close = max(next.near - ray.near, next.far - ray.far) + shift <= max_gap
-  if are_close and ray.echo is some(from) and next.echo is some(to) {
-    // The robot may have moved to where it looks behind an edge that hid something from the beams.
-    return if to + shift - from > max_gap { (from, to + shift) } else { none }
+fn add_passed(edit blind: List<Sector>, ray: Ray) {
+  claim is_hidden_where_passed(ray, blind)
+  claim every bearing: Int {
+    if covers(old blind, bearing) { covers(blind, bearing) }
   }
 
-  (ray.lowest(), next.highest() + shift)
+  Passed { start, entry, exit } = ray.passed else return
+  add_arc(edit blind, min(start, entry), max(start, entry))
+  add_arc(edit blind, min(exit, ray.far), max(exit, ray.far))
 }
 
 pub spec fn is_hidden(ray: Ray, blind: [Sector]) -> Bool {
-  every bearing in min(ray.near, ray.far)..=max(ray.near, ray.far) { covers(blind, bearing) }
+  covers_between(blind, ray.near, ray.far) and is_hidden_where_passed(ray, blind)
+}
+
+spec fn is_hidden_where_passed(ray: Ray, blind: [Sector]) -> Bool {
+  if ray.passed is some(passed) {
+    covers_between(blind, passed.start, passed.entry)
+      and covers_between(blind, passed.exit, ray.far)
+  }
+}
+
+spec fn covers_between(blind: [Sector], a: Int, b: Int) -> Bool {
+  every bearing in min(a, b)..=max(a, b) { covers(blind, bearing) }
 }
 
 pub spec fn has_echo_by(rays: [Ray], bearing: Int, max_gap: Int) -> Bool {

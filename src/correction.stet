@@ -1,6 +1,6 @@
 // Turns a revolution into a finished sweep.
 
-import ./blind { Ray, RayBearing, blind_sectors }
+import ./blind { Passed, Ray, RayBearing, blind_sectors }
 import ./motion { Pose, pose_at, sensor_poses }
 import ./placement {
   beam_of, is_corrected_from, is_corrected_with, is_echo_of, is_ray_of, is_seen_from,
@@ -169,8 +169,20 @@ fn moved_ray(reading: Reading, pose: Pose, min_range: F64) -> Ray {
   beside = pose.y * direction.cos() - pose.x * direction.sin()
 
   // The beam's near end is where it leaves the circle of `min_range` about the origin. If the
-  // sensor has moved further than that, the circle is widened to reach where it was.
+  // sensor has moved further than that, the circle is widened to reach where it was, so that the
+  // near ends of neighboring beams stay close. `passed` has what that leaves out.
   near_along = max(min_range * min_range - beside * beside, along * along).sqrt()
+
+  crossing = max(min_range * min_range - beside * beside, 0.0).sqrt()
+  passed = if along < -crossing {
+    Passed {
+      start: to_bearing(direction + beside.atan2(along)),
+      entry: to_bearing(direction + beside.atan2(-crossing)),
+      exit: to_bearing(direction + beside.atan2(crossing)),
+    }
+  } else {
+    none
+  }
 
   Ray {
     near: to_bearing(direction + beside.atan2(near_along)),
@@ -178,6 +190,7 @@ fn moved_ray(reading: Reading, pose: Pose, min_range: F64) -> Ray {
     echo: reading.distance.map(
       distance => to_bearing(direction + beside.atan2(along + F64(distance)))
     ),
+    passed,
   }
 }
 

@@ -131,7 +131,8 @@ test "whatever swallowed a beam is never in an open direction" (
 type Travel = i32 where -1000 <= it <= 1000
 type Lost = Int where 3 <= it <= 32
 
-// The sensor's heading turns the robot's straight path to any direction.
+// The sensor's heading turns the robot's straight path to any direction. Right beside that path the
+// lost beams cross one another, and so stray from between the two that arrived. That's left out.
 test "whatever lost readings would have shown is never in an open direction" (
   travel: Travel,
   heading: Degree,
@@ -158,10 +159,12 @@ test "whatever lost readings would have shown is never in an open direction" (
   expect sweep.correction == :corrected
   if lost_degrees.size * 100 < settings.max_angle_gap { return }
 
+  // This is how far the robot drives while the beam turns a radian, rounded up.
+  crossed_within = Int(travel).abs() / 6 + 1
   for degree in lost_degrees {
     (beam, forward) = (F64(degree).to_radians(), F64(-heading).to_radians())
     driven = F64(travel) * F64(359 - degree) / 359.0
-    for range in 10..3000 by 10 {
+    for range in crossed_within..3000 by 10 {
       x = F64(range) * beam.cos() - driven * forward.cos()
       y = F64(range) * beam.sin() - driven * forward.sin()
       if x.hypot(y) > settings.min_range { expect sweep.is_blind(to_bearing(y.atan2(x))) }

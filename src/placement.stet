@@ -82,6 +82,12 @@ pub spec fn is_ray_of(ray: Ray, beam: Beam, distance: Distance?, min_range: F64)
       some(mm) => ray.echo is some(echo) and beam.bearing_at(beam.along + F64(mm)) == Int(echo)
       none => ray.echo is none
     }
+    and if beam.along < -beam.crossing(min_range) {
+      ray.passed is some(passed)
+        and beam.bearing_at(beam.along) == Int(passed.start)
+        and beam.bearing_at(-beam.crossing(min_range)) == Int(passed.entry)
+        and beam.bearing_at(beam.crossing(min_range)) == Int(passed.exit)
+    }
 }
 
 // The bearing at which the beam is `min_range` from the origin, or as far as its start if that's
