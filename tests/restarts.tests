@@ -79,6 +79,24 @@ test "wheel samples that were on their way when the sensor restarted correct not
   expect outcome(edit builder).all(((_, label, _)) => label is :uncorrected(_))
 }
 
+test "readings from between two quick restarts aren't corrected with samples from after them" {
+  var builder = Builder(robot)
+  drive(edit builder, 5000, 5040, speed: 0)
+  scan(edit builder, 5000, 5040)
+  drive(edit builder, 0, 100, speed: 0)
+
+  // The sensor is 100 ms behind, so it shows the first restart after the wheels show the second.
+  drive(edit builder, 0, 0, speed: 1)
+  for ms in 0..100 by 20 {
+    scan(edit builder, ms, ms + 20)
+    drive(edit builder, ms + 10, ms + 20, speed: 1)
+  }
+
+  late = Correction.uncorrected(:wheels_start_late)
+  expect outcome(edit builder)
+    == [(5000, :corrected, 1000.0), (0, late, 1000.0), (90, late, 1000.0)]
+}
+
 test "a wild wheel time in mid-run costs only the sweep that it interrupts" {
   var builder = Builder(robot)
   drive(edit builder, 4500, 4540, speed: 0)
