@@ -79,6 +79,14 @@ test "wheel samples that were on their way when the sensor restarted correct not
   expect outcome(edit builder).all(((_, label, _)) => label is :uncorrected(_))
 }
 
+test "a backlog of old packets that arrives just after the wheels restart isn't corrected" {
+  var builder = Builder(robot)
+  drive(edit builder, 0, 540, speed: 0)
+  drive(edit builder, 0, 240, speed: 1)
+  scan(edit builder, 200, 240)
+  expect outcome(edit builder) == [(200, :uncorrected(:wheels_start_late), 1000.0)]
+}
+
 test "readings from between two quick restarts aren't corrected with samples from after them" {
   var builder = Builder(robot)
   drive(edit builder, 5000, 5040, speed: 0)
