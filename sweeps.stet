@@ -36,8 +36,10 @@ pub type Builder {
   claim @timeline.wheel_time == @history.wheel_time
   claim @wheels.samples.is_empty() or @wheels.latest_time() == @timeline.wheel_time
   claim is_end_of(@wheels.samples, @history.run.samples)
-  claim @history.run.has_all(@splitter.open)
-  claim every revolution in @waiting { @history.run.has_all(revolution.readings) }
+  claim @history.run.has_all_after(@timeline.doubtful_until, @splitter.open)
+  claim every revolution in @waiting {
+    @history.run.has_all_after(@timeline.doubtful_until, revolution.readings)
+  }
   claim every revolution in @waiting {
     revolution.end_time() - revolution.start_time() <= @settings.max_sweep_time
   }

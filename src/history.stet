@@ -10,7 +10,9 @@ import ./readings { Micros, Reading }
 import ./settings { Settings }
 import ./wheels { WheelSample }
 
-// What arrived over a stretch in which neither stream's time went back.
+// What arrived over a stretch in which neither stream's time went back. It leaves out what may have
+// been on its way at a restart, which is all that one stream sent before the other had run on from
+// there for more than `max_lag`.
 pub spec data Run { readings: List<Reading> = [], samples: List<WheelSample> = [] }
 
 pub spec data History {
@@ -19,11 +21,16 @@ pub spec data History {
   run: Run = Run {},
   sensor_time: Micros? = none,
   wheel_time: Micros? = none,
+  // The time to which each stream last went back.
+  sensor_restart: Micros? = none,
+  wheel_restart: Micros? = none,
 }
 
 pub spec fn History.with_reading(self, reading: Reading) -> History {
-  next = if @sensor_time is some(latest) and reading.time < latest { @restarted() } else { self }
-  run = Run { ..next.run, readings: next.run.readings + [reading] }
+  goes_back = @sensor_time is some(latest) and reading.time < latest
+  next = if goes_back { History { ..@restarted(), sensor_restart: reading.time } } else { self }
+  kept = if @is_soon_after(@wheel_restart, @wheel_time) { [] } else { [reading] }
+  run = Run { ..next.run, readings: next.run.readings + kept }
   History { ..next, run, sensor_time: reading.time }
 }
 
@@ -33,9 +40,15 @@ pub spec fn History.with_readings(self, readings: [Reading]) -> History {
 }
 
 pub spec fn History.with_sample(self, sample: WheelSample) -> History {
-  next = if @wheel_time is some(latest) and sample.time < latest { @restarted() } else { self }
-  run = Run { ..next.run, samples: next.run.samples + [sample] }
+  goes_back = @wheel_time is some(latest) and sample.time < latest
+  next = if goes_back { History { ..@restarted(), wheel_restart: sample.time } } else { self }
+  kept = if @is_soon_after(@sensor_restart, @sensor_time) { [] } else { [sample] }
+  run = Run { ..next.run, samples: next.run.samples + kept }
   History { ..next, run, wheel_time: sample.time }
+}
+
+spec fn History.is_soon_after(self, restart: Micros?, now: Micros?) -> Bool {
+  restart is some(from) and now is some(to) and to - from <= @settings.max_lag
 }
 
 spec fn History.restarted(self) -> History { History { ..self, past: @past + [@run], run: Run {} } }
@@ -51,8 +64,14 @@ pub spec fn Run.corrects(self, sweep: Sweep, settings: Settings) -> Bool {
   @has_all(sweep.readings) and is_corrected_from(sweep, @samples, settings)
 }
 
-pub spec fn Run.has_all(self, readings: [Reading]) -> Bool {
+spec fn Run.has_all(self, readings: [Reading]) -> Bool {
   every reading in readings { @readings.has(reading) }
+}
+
+pub spec fn Run.has_all_after(self, time: Micros?, readings: [Reading]) -> Bool {
+  every reading in readings {
+    @readings.has(reading) or (time is some(t) and reading.time <= t)
+  }
 }
 
 pub proof fn readings_add_up(history: History, first: [Reading], second: [Reading]) {

@@ -1,7 +1,7 @@
 // Restarts the clock under a builder, and checks that its two sides are never mixed.
 
 import ../sweeps { Builder }
-import ../src/correction { Correction }
+import ../src/correction { Correction, Sweep }
 import ../src/settings { Settings }
 import ../src/wire { Fields }
 
@@ -177,4 +177,73 @@ test "no sweep is corrected across a restart, however the streams lag or fall si
 
   resumed = corrected.first_where(sweep => sweep.readings[0].distance == 2000)
   expect resumed is some(sweep) and sweep.start_time / 1000 <= wait_ends + lag + 180
+}
+
+type Brief = Int where 1 <= it <= 250
+type Startup = Int where 0 <= it <= 250
+
+// One run of the clock, in milliseconds. Each stream is silent until it has started up.
+data Boot { length: Int, sensor_starts: Int = 0, wheels_start: Int = 0 }
+type Brownouts = List<(Brief, Startup, Startup)> where it.size <= 3
+
+// In the nth boot the robot drives at n meters a second and reads 1000 + n mm, so a point shows
+// which boot it and its wheel samples came from.
+test "no sweep is corrected across any of several quick restarts" (
+  uptime: Uptime,
+  brownouts: Brownouts,
+  last_sensor_start: Startup,
+  last_wheel_start: Startup,
+  lagging: Stream,
+  lag: Lag,
+) {
+  var boots: List<Boot> = [Boot { length: uptime + 10 }]
+  for (length, sensor_starts, wheels_start) in brownouts {
+    // Silences are scaled down, so that a stream is usually heard in a boot.
+    boots.push(Boot {
+      length,
+      sensor_starts: sensor_starts * length / 200,
+      wheels_start: wheels_start * length / 200,
+    })
+  }
+
+  boots.push(Boot {
+    length: 1200,
+    sensor_starts: last_sensor_start,
+    wheels_start: last_wheel_start,
+  })
+
+  moments = List.filled_by(boots.size, n => List.filled_by(boots[n].length, ms => (n, ms))).join([])
+
+  var builder = Builder(robot)
+  for now in 0..moments.size {
+    for stream in Stream.all {
+      (n, ms) = moments.get(now - if stream == lagging { lag } else { 0 }) else continue
+      match stream {
+        :wheels => if ms % 10 == 0 and ms >= boots[n].wheels_start {
+          drive(edit builder, ms, ms, speed: n) catch :repeated {}
+        }
+        :sensor => if ms % 4 == 0 and ms - 4 >= boots[n].sensor_starts {
+          scan(edit builder, ms - 4, ms, u16(1000 + n))
+        }
+      }
+    }
+  }
+
+  corrected = builder.take_sweeps().filter(sweep => sweep.correction is :corrected)
+  for sweep in corrected { expect_one_boot(sweep) }
+
+  // Correction resumes within two sweeps of the later stream's having run for `max_lag`.
+  resumed = corrected.first_where(sweep => sweep.readings[0].distance == 1000 + boots.size - 1)
+  expect resumed is some(sweep)
+    and sweep.start_time / 1000 <= max(last_sensor_start, last_wheel_start) + 250 + lag + 180
+}
+
+fn expect_one_boot(sweep: Sweep) {
+  first = sweep.readings[0]
+  expect sweep.readings.all(reading => reading.distance == first.distance)
+
+  distance = F64(first.distance else panic("every reading has an echo"))
+  driven = (distance - 1000.0) * F64(sweep.end_time - first.time) / 1000.0
+  reported_x = distance * (F64(first.angle) / 100.0).to_radians().cos()
+  expect sweep.points[0].x.is_near(reported_x - driven, 1e-6)
 }
