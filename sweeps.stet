@@ -34,6 +34,9 @@ pub type Builder {
   claim @timeline.max_lag == @settings.max_lag
   claim @timeline.sensor_time == @history.sensor_time
   claim @timeline.wheel_time == @history.wheel_time
+  claim @timeline.sensor_restart == @history.sensor_restart
+  claim @timeline.wheel_restart == @history.wheel_restart
+  claim if @timeline.doubts(:wheels) { @wheels.samples.is_empty() }
   claim @wheels.samples.is_empty() or @wheels.latest_time() == @timeline.wheel_time
   claim is_end_of(@wheels.samples, @history.run.samples)
   claim @history.run.has_all_after(@timeline.doubtful_until, @splitter.open)
@@ -117,7 +120,7 @@ export fn Builder.push_wheels(edit self, time: Int, left: i32, right: i32) fails
 
   @timeline.hear(:wheels, sample.time)
   @history = proof_only(@history.with_sample(sample))
-  @wheels.add(sample)
+  if not @timeline.doubts(:wheels) { @wheels.add(sample) }
   @release_due()
   @wheels.forget_before(time - @settings.max_sweep_time - @settings.max_lag)
 }
@@ -210,7 +213,7 @@ fn Builder.release(edit self, count: Size) {
   claim is_end_of(@wheels.samples, old @wheels.samples)
   claim identical(self, Builder { ..old self, waiting: @waiting, ready: @ready, wheels: @wheels })
 
-  // This leaves no doubtful sample, and none from which a doubtful reading could be corrected.
+  // This leaves no sample from which a doubtful reading could be corrected.
   if @timeline.doubtful_until is some(time) { @wheels.forget_through(time) }
 
   released = @waiting[..count].map(revolution => Sweep.of(revolution, @wheels, @settings))

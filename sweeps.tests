@@ -99,17 +99,20 @@ test "sweeps are corrected again after both clocks restart" {
   builder.park(0, 0)
   expect builder.take_labels() == [:corrected, :uncorrected(:wheels_end_early)]
 
-  // The next sweep begins before the wheels are heard again.
-  builder.spin(0, 1)
-  builder.park(10, 200)
-  builder.spin(1, 46)
-  expect builder.take_labels() == [:uncorrected(:wheels_start_late), :corrected]
+  // The fourth sweep is the first to begin after both streams have run for `max_lag`.
+  for ms in 0..380 by 20 {
+    builder.spin(ms / 4, ms / 4 + 5)
+    builder.park(ms + 10, ms + 20)
+  }
+
+  late = Correction.uncorrected(:wheels_start_late)
+  expect builder.take_labels() == [late, late, late, :corrected]
 }
 
 test "one wild wheel time doesn't shut out the good ones after it" {
   var builder = Builder(robot)
   builder.push_wheels(1 << 62, 0, 0)
-  builder.park(0, 100)
+  builder.park(0, 260)
   builder.spin(0, 23)
   expect builder.take_labels() == [:corrected]
 }

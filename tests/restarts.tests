@@ -105,16 +105,19 @@ test "readings from between two quick restarts aren't corrected with samples fro
     == [(5000, :corrected, 1000.0), (0, late, 1000.0), (90, late, 1000.0)]
 }
 
-test "a wild wheel time in mid-run costs only the sweep that it interrupts" {
+test "a wild wheel time in mid-run costs only the sweeps that begin within `max_lag` of it" {
   var builder = Builder(robot)
   drive(edit builder, 4500, 4540, speed: 0)
   scan(edit builder, 4500, 4540)
   builder.push_wheels(1 << 62, 0, 0)
-  drive(edit builder, 4550, 4680, speed: 0)
-  scan(edit builder, 4540, 4680)
+  for ms in 4540..4940 by 20 {
+    drive(edit builder, ms + 10, ms + 20, speed: 0)
+    scan(edit builder, ms, ms + 20)
+  }
+
   late = Correction.uncorrected(:wheels_start_late)
   expect outcome(edit builder)
-    == [(4500, late, 1000.0), (4540, late, 1000.0), (4590, :corrected, 1000.0)]
+    == [4500, 4540, 4590, 4680, 4770].map(ms => (ms, late, 1000.0)) + [(4860, :corrected, 1000.0)]
 }
 
 type Stream = sensor | wheels
@@ -167,13 +170,8 @@ test "no sweep is corrected across a restart, however the streams lag or fall si
   }
 
   // Correction resumes within two sweeps of both streams being back and the wait being over. A
-  // quiet stream that only goes back after that wait looks like a second restart, and starts
-  // another.
-  wait_ends = if silence + lag >= 240 and silence < uptime {
-    silence + 250
-  } else {
-    max(silence, 250)
-  }
+  // quiet stream that goes back starts a wait of its own.
+  wait_ends = if silence < uptime { silence + 250 } else { max(silence, 250) }
 
   resumed = corrected.first_where(sweep => sweep.readings[0].distance == 2000)
   expect resumed is some(sweep) and sweep.start_time / 1000 <= wait_ends + lag + 180
