@@ -132,6 +132,14 @@ test "nothing piles up while only one of the two streams is arriving" {
   expect builder.wheels.samples.size == 126
 }
 
+test "the sweep that a quiet sensor left open is corrected, however late the flush" {
+  var builder = Builder(robot)
+  builder.spin(0, 22)
+  builder.park(0, 2000)
+  builder.flush()
+  expect builder.take_labels() == [:corrected]
+}
+
 test "a flush keeps the packet that's half received" {
   var builder = Builder(robot)
   builder.push_bytes(packet(0)[..30])
