@@ -122,7 +122,7 @@ export fn Builder.push_wheels(edit self, time: Int, left: i32, right: i32) fails
   @history = proof_only(@history.with_sample(sample))
   if not @timeline.doubts(:wheels) { @wheels.add(sample) }
   @release_due()
-  @wheels.forget_before(time - @settings.max_sweep_time - @settings.max_lag)
+  @forget_samples_before(time - @settings.max_sweep_time - @settings.max_lag)
 }
 
 // Hands over the sweeps that are ready, oldest first. They're kept until you call this.
@@ -185,6 +185,17 @@ fn Builder.restart_clock(edit self) {
 
   @flush()
   @wheels = WheelLog.new()
+}
+
+// A sweep that began that long ago has run out of time, though a quiet sensor sends no reading to
+// end it. So it's settled here, while its samples are still kept.
+fn Builder.forget_samples_before(edit self, time: Int) {
+  claim @held() == (old self).held() and @decoder.unread == old @decoder.unread
+  claim identical(@history, old @history)
+  claim if (old self).is_prompt() { @is_prompt() }
+
+  if @splitter.open.first() is some(first) and @wheels.would_lose(first.time, time) { @flush() }
+  @wheels.forget_before(time)
 }
 
 fn Builder.release_due(edit self) {

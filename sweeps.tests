@@ -140,6 +140,25 @@ test "the sweep that a quiet sensor left open is corrected, however late the flu
   expect builder.take_labels() == [:corrected]
 }
 
+test "a quiet sensor's sweep ends just before its first wheel sample would be forgotten" {
+  var builder = Builder(robot)
+  builder.spin(0, 22)
+  builder.park(0, 1250)
+  expect builder.take_labels().is_empty()
+  builder.park(1260, 1260)
+  expect builder.take_labels() == [:corrected]
+}
+
+test "wheels that are too far ahead to be of use don't cut revolutions short" {
+  var builder = Builder(robot)
+  for ms in 0..3000 by 20 {
+    builder.park(ms + 5000, ms + 5010)
+    builder.spin(ms / 4, ms / 4 + 5)
+  }
+
+  expect builder.take_sweeps().map(sweep => sweep.readings.size) == List.filled(33, 360)
+}
+
 test "a flush keeps the packet that's half received" {
   var builder = Builder(robot)
   builder.push_bytes(packet(0)[..30])

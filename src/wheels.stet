@@ -35,13 +35,22 @@ pub fn WheelLog.add(edit self, sample: WheelSample) {
 pub fn WheelLog.forget_before(edit self, time: Int) {
   claim is_end_of(@samples, old @samples)
 
-  needed = @samples.partition_point(sample => sample.time <= time) - 1
+  needed = @count_through(time) - 1
   if needed > 0 { @samples.remove_range(0, needed) }
+}
+
+// Returns whether `forget_before(time)` would drop the first sample of a sweep from `start`.
+pub fn WheelLog.would_lose(self, start: Micros, time: Int) -> Bool {
+  0 < @count_through(start) < @count_through(time)
+}
+
+fn WheelLog.count_through(self, time: Int) -> Size {
+  @samples.partition_point(sample => sample.time <= time)
 }
 
 // Drops the samples at or before `time`.
 pub fn WheelLog.forget_through(edit self, time: Micros) {
-  @samples.remove_range(0, @samples.partition_point(sample => sample.time <= time))
+  @samples.remove_range(0, @count_through(time))
 }
 
 // Returns the samples from the last one at or before `start` to the first one at or after `end`.

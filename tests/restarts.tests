@@ -117,7 +117,9 @@ test "a wild wheel time in mid-run costs only the sweeps that begin within `max_
 
   late = Correction.uncorrected(:wheels_start_late)
   expect outcome(edit builder)
-    == [4500, 4540, 4590, 4680, 4770].map(ms => (ms, late, 1000.0)) + [(4860, :corrected, 1000.0)]
+    == [(4500, Correction.corrected, 1000.0)]
+      + [4540, 4590, 4680, 4770].map(ms => (ms, late, 1000.0))
+      + [(4860, :corrected, 1000.0)]
 }
 
 type Stream = sensor | wheels
