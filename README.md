@@ -59,7 +59,7 @@ void each_loop(void) {
   the sensor's zero mark, and y is to its left.
 - **Wheel times have to be on the same clock as the times in the packets.**
 - **A time that goes back, in either stream, is taken as a restart of that clock.** The sweep that's
-  under way ends there, and the next few may be uncorrected.
+  under way ends there, and those that begin in the next `max_lag` or so may be uncorrected.
 - **Take the sweeps regularly.** None is ever dropped, and one of 500 readings holds about 55 KB.
 - **Call `sweeps_Builder_flush` when the sensor stops or goes quiet,** to get the last readings. The
   library has no clock of its own. `sweeps_drop_Builder` frees the builder.
@@ -77,7 +77,7 @@ out/sweeps.h describes every field. These settings have defaults:
 | `max_wheel_gap` | 100 ms | Wheel samples further apart than this don't cover the time between them |
 | `max_wheel_speed` | 5000 mm/s | A count that changes faster was reset or misread, and covers nothing |
 | `max_angle_gap` | 3° | A wider gap between beams or echoes is blind. Keep it over twice the sensor's step |
-| `min_range` | 200 mm | Blind sectors allow for obstacles from this distance out. More makes them narrower |
+| `min_range` | 200 mm | Blind sectors allow for obstacles from this distance out. More makes them narrower, but a nearer obstacle can look open |
 
 An hour of data at 5,000 readings a second took the library under 5 seconds on a server, in 2 MB.
 
@@ -98,8 +98,8 @@ A packet is 52 bytes, and its numbers are little-endian. hosts/c/robot.c writes 
 **Packets and readings**
 - A packet is accepted exactly when it fits that table, and each reading gets the time, angle and
   distance that the table gives it. The same packets are found however the bytes are split.
-- A good packet is found whatever damage is around it, unless bytes that run into it happen to pass
-  for a packet, checksum and all.
+- A good packet is found whatever damage is around it, unless four of its bytes happen to be the
+  checksum of the 48 before them, and those pass for a packet.
 - Every reading of those packets is handed over in exactly one sweep, unchanged and in order, or is
   still held. After a flush, all that are held are ready to take.
 - No sweep lasts longer than `max_sweep_time`. The oldest finished revolution waits for the wheels
@@ -109,8 +109,10 @@ A packet is 52 bytes, and its numbers are little-endian. hosts/c/robot.c writes 
 - A sweep is labeled corrected only if wheel samples that you pushed, one after another, span it from
   its first reading to its last. No two neighbors are more than `max_wheel_gap` apart, and between
   them neither count changes by more than `max_wheel_speed` allows, plus a tick.
-- Neither stream's time went back between those samples and the sweep's readings. This goes by the
-  order in which they were pushed, so data that was still on its way at a restart is only tested.
+- Neither stream's time went back between those samples and the sweep's readings, in the order that
+  they were pushed.
+- Once a stream's time has gone back, nothing that the other sends is used in a correction, or is
+  corrected, until the first has run on by more than `max_lag`.
 - A wheel sample is refused exactly when its time is out of range or the same as the last one.
 
 **Points and blind sectors**
@@ -120,24 +122,25 @@ A packet is 52 bytes, and its numbers are little-endian. hosts/c/robot.c writes 
 - In an uncorrected sweep, each point has its reading's own distance and angle, and each missing
   echo's angle is blind.
 - In a corrected sweep, each point is its own reading's echo, and each missing echo's beam is blind
-  from `min_range` outward, or from as far as the sensor has moved since if that's more. Both are
-  placed from the pose that those same wheel samples give for that reading's time. The proof stops at
-  the formulas in src/placement.stet and src/motion.stet. That they're the right geometry is only
-  tested.
+  wherever it's at least `min_range` from the final position. Both are placed from the pose that those
+  same wheel samples give for that reading's time. The proof stops at the formulas in
+  src/placement.stet and src/motion.stet. That they're the right geometry is only tested.
 
 No index is out of range and no integer overflows, short of counting 2^56 packets or bytes.
 
 ## What's only tested
-- The geometry: that corrected points land on the walls, and that what swallowed a beam is in a blind
-  sector. hosts/c/tests.c drives 1,000 simulated robots with different mounts, speeds and turns, and
-  one for an hour. Every corrected point has to be within 3 mm of a wall, and a black post has to be
-  in a blind sector. No real sensor has been tried.
-- That data from before a restart which arrives up to `max_lag` after it is never used in a
-  correction, and that correction then resumes. tests/restarts.tests generates lags and silences for
-  either stream. Some restarts can't be seen at all, as NOTES.md says.
+- The geometry: that corrected points land on the walls, and that what swallowed a beam, or what lost
+  readings would have shown, is in a blind sector. hosts/c/tests.c drives 2,000 simulated robots with
+  different mounts, speeds and turns, and one for an hour. Every corrected point has to be within 3 mm
+  of a wall, and a black post has to be in a blind sector. No real sensor has been tried.
+- That the wait after a restart is enough to keep the two clocks apart, and that correction then
+  resumes. tests/restarts.tests generates lags, silences and several restarts in a row. Some restarts
+  can't be seen at all, as NOTES.md says.
 - Where one revolution ends and the next begins.
 - That a sweep waits for its wheel data, that the builder keeps that data for long enough, and so
-  that a sweep with good data does get corrected. Also the reason that an uncorrected sweep gives.
+  that a sweep with good data does get corrected (tests/coverage.tests). Also the reason that an
+  uncorrected sweep gives.
+- The exact counts of bad packets and skipped bytes.
 - That blind sectors are in order, and that nothing is blind without cause.
 - That each setting takes effect, beyond what's proved above (tests/settings.tests).
 

@@ -29,7 +29,7 @@ pub data Settings {
   max_wheel_speed: Speed = 5000.0,
   // Neighboring beams or echoes that are further apart than this have a blind sector between them.
   max_angle_gap: Angle = 300,
-  // Blind sectors allow for obstacles that are at least this far from the sensor.
+  // Blind sectors allow for obstacles that are at least this far from the sensor's final position.
   min_range: Length = 200.0,
 }
 
