@@ -98,8 +98,8 @@ A packet is 52 bytes, and its numbers are little-endian. hosts/c/robot.c writes 
 **Packets and readings**
 - A packet is accepted exactly when it fits that table, and each reading gets the time, angle and
   distance that the table gives it. The same packets are found however the bytes are split.
-- A good packet is found whatever damage is around it, unless four of its bytes happen to be the
-  checksum of the 48 before them, and those pass for a packet.
+- A good packet is found whatever damage is around it, unless bytes that begin earlier and run into
+  it happen to pass for a packet, with four of its bytes as their checksum.
 - Every reading of those packets is handed over in exactly one sweep, unchanged and in order, or is
   still held. After a flush, all that are held are ready to take.
 - No sweep lasts longer than `max_sweep_time`. The oldest finished revolution waits for the wheels

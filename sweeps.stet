@@ -94,6 +94,7 @@ export fn Builder.push_bytes(edit self, bytes: [u8]) {
 
   found = @decoder.push(bytes)
   for at, packet in found {
+    // Every reading of the packets so far is held, once and in order.
     invariant @held() == (old self).held() + readings_in(found[..at])
 
     // The history has the packets so far, and the lemma joins this one's readings on.

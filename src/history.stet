@@ -68,6 +68,7 @@ spec fn Run.has_all(self, readings: [Reading]) -> Bool {
   every reading in readings { @readings.has(reading) }
 }
 
+// It has each of the readings that's later than `time`, or all of them if that's none.
 pub spec fn Run.has_all_after(self, time: Micros?, readings: [Reading]) -> Bool {
   every reading in readings {
     @readings.has(reading) or (time is some(t) and reading.time <= t)
