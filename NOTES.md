@@ -1,27 +1,11 @@
 # Notes
 
 ## Open questions about the spec
-- **Can an obstacle come within 200 mm of the sensor?** Blind sectors only allow for what's at least
-  `min_range` from the sweep's final position. So a black post that's nearer than that can be in an
-  open direction, which falls short of rule 2. A smaller `min_range` covers it, but makes a moving
-  robot's blind sectors much wider. It should be set to the robot's own radius.
-- **Do the sensor and the wheels share a clock?** The spec gives times only to the wheel positions.
-  Here each packet carries its own time, and the control program has to give wheel times on that
-  same clock. If the two are offset by less than `max_sweep_time` plus `max_lag`, as when just the
-  sensor reboots soon after power-on, sweeps are corrected with the wrong motion. The library could
-  refuse wheel times that are over `max_lag` ahead, but it can't tell a smaller offset from lag.
-- **Can the clock restart without either stream's time going back?** That's the only sign of a
-  restart that the library has. A stream that stays silent until the new clock has passed its last time
-  doesn't show it, so a sweep can be corrected across the restart until the other stream does. A
-  control program that knows of a restart can flush, take the sweeps and start a new builder.
-- **Can the sensor's angle step back between packets?** It's taken to be rare. A step back across
-  zero gives an extra short sweep that's almost all blind, and loses no reading. The alternative is
-  to ignore a second crossing until the sensor has turned some way.
-- **How does the robot steer?** It's taken to have a left and a right driven wheel, on a flat floor,
-  with no slip.
+None. The owner has settled the earlier ones, and README.md states them as limits.
 
 ## Rules that must always hold
-1. Every valid reading belongs to exactly one sweep, even when a packet straddles the zero angle.
+1. Every valid reading belongs to exactly one sweep, even when a packet straddles the zero angle,
+   and whatever the arrival times are.
 2. A missing echo is never reported as open space.
 3. A sweep without wheel data covering it is labeled uncorrected. Samples with a gap or a jump between
    them don't cover it, and nor do samples from the other side of a clock restart.
@@ -30,6 +14,9 @@
 5. A damaged packet gives no wrong readings, and costs none of the good packets around it, however
    the serial port splits the bytes.
 6. No bytes and no wheel positions can crash the control program.
+7. A sweep is corrected only with a confirmed offset, and no offset puts a reading later than its
+   packet's arrival, less the fixed delay.
+8. With a shared clock, arrival times and the settings that go with them change no answer.
 
 ## Other rules
 - A packet that lost up to four of its last bytes is still good if the next ones happen to be the
@@ -43,9 +30,10 @@
 - Each wheel is taken to keep a steady speed between two samples.
 - Wheel counts may wrap at 32 bits. A narrower counter's wrap looks like a jump, so the caller should
   widen it.
-- If either stream's time goes back, the clock has restarted. The sweep that's under way ends there,
-  every reading so far comes out, and the earlier wheel samples are then forgotten. That happens for
-  each stream in turn, so one restart can cut two sweeps short.
+- If either stream's time goes back, the wheels' clock has restarted. The sweep that's under way ends
+  there, every reading so far comes out, and the earlier wheel samples are then forgotten. That happens
+  for each stream in turn, so one restart can cut two sweeps short. If the sensor has its own clock,
+  its stream's time is the arrival time, here and in the next rule.
 - After one stream goes back, what the other sends may still be from before the restart. Such
   readings are uncorrected, and such wheel samples correct nothing. That lasts until the first stream's
   time has run on by more than `max_lag`, whatever the other does. One wild time has the same effect.
@@ -60,3 +48,24 @@
   apart. That can miss what's right beside the sensor's own path, within as far as the robot drives
   while the beam turns a radian.
 - A blind sector includes the readings at its edges. One that crosses zero is given as two.
+
+When the sensor has its own clock:
+- A packet arrives with its last byte. An arrival time that's negative or over 2^62 is reported, and
+  counts as none. Its bytes are still read. With a shared clock it's ignored, and isn't reported.
+- A packet's lead is its arrival time, less the fixed delay, less its last reading's time.
+- The packets that count for a sweep are those with a reading in it, and earlier ones that arrived at
+  most a window before its last one. Later packets never count.
+- A sweep's offset is the smallest of their leads, and those at most the tolerance above it agree.
+- It's confirmed if the last readings of the earliest and latest agreeing packets are at least half a
+  window apart, and all of the sweep's own packets have arrival times.
+- With a confirmed offset, each reading counts as taken at its own time plus the offset. Without one,
+  the sweep is "clock unknown", whatever else is wrong, and waits only for the sweeps before it.
+- A sweep stops waiting for the wheels once an arrival time is more than `max_lag` past its end, on
+  the wheels' clock. Every push's arrival time counts for that, and for restarts, even if it completes
+  no packet.
+- A quiet sensor's open sweep is placed by its smallest lead so far, confirmed or not, to decide when
+  its first wheel sample is due to be forgotten. If there's no lead, it stays open until a flush.
+- If the sensor's time goes back, only the sensor has restarted. The sweep that's under way ends there,
+  and earlier packets count for no later sweep. Wheel samples are kept, and earlier sweeps wait as usual.
+- When the wheels' clock restarts, earlier packets stop counting. An arrival time that may still be
+  from before that restart gives its packet no lead, as if it had none.

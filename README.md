@@ -81,6 +81,17 @@ out/sweeps.h describes every field. These settings have defaults:
 
 An hour of data at 5,000 readings a second took the library under 5 seconds on a server, in 2 MB.
 
+## Limits
+- The robot has a left and a right driven wheel, on a flat floor, with no slip.
+- Set `min_range` to the robot's radius. A black obstacle that's nearer than that can look open.
+- An angle that steps back across zero gives an extra short sweep that's almost all blind. No reading
+  is lost.
+- With a shared clock, an offset between the two streams can't be told from lag. If it's under
+  `max_sweep_time` plus `max_lag`, sweeps are corrected with the wrong motion.
+- A restart can't be seen until a time goes back, so a sweep can be corrected across one if a stream
+  stays silent until the new clock has passed its last time. A control program that knows of a restart
+  should flush, take the sweeps and start a new builder.
+
 ## The packet
 A packet is 52 bytes, and its numbers are little-endian. hosts/c/robot.c writes one.
 
@@ -135,7 +146,7 @@ No index is out of range and no integer overflows, short of counting 2^56 packet
   of a wall, and a black post has to be in a blind sector. No real sensor has been tried.
 - That the wait after a restart is enough to keep the two clocks apart, and that correction then
   resumes. tests/restarts.tests generates lags, silences and several restarts in a row. Some restarts
-  can't be seen at all, as NOTES.md says.
+  can't be seen at all, as the limits above say.
 - Where one revolution ends and the next begins.
 - That a sweep waits for its wheel data, that the builder keeps that data for long enough, and so
   that a sweep with good data does get corrected (tests/coverage.tests). Also the reason that an
