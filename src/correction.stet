@@ -5,7 +5,7 @@ import ./motion { Pose, pose_at, sensor_poses }
 import ./placement {
   beam_of, is_corrected_from, is_corrected_with, is_echo_of, is_ray_of, is_seen_from,
 }
-import ./readings { Angle, Distance, Micros, Reading, full_turn, to_radians }
+import ./readings { Angle, ClockOffset, Distance, Micros, Reading, full_turn, to_radians }
 import ./revolutions { Revolution }
 import ./sectors { Sector, covers, is_in_sectors }
 import ./settings { Settings }
@@ -27,6 +27,7 @@ pub data Point {
 
 // One revolution. If it's corrected, it's as seen from where the sensor was at `end_time`.
 pub data Sweep {
+  // These are on the sensor's clock, as the readings' times are.
   start_time: Micros,
   end_time: Micros,
   correction: Correction,
@@ -36,6 +37,9 @@ pub data Sweep {
   points: List<Point>,
   // The directions about which nothing is known, in rising order. Never treat them as open.
   blind: List<Sector>,
+  // Add this to the sweep's times to put them on the wheels' clock. It's none unless it was
+  // confirmed, and always 0 if the clock is shared.
+  clock_offset: ClockOffset?,
 }
 
 // Returns whether nothing is known in this direction. It may be negative, or over a full turn.
@@ -45,33 +49,51 @@ export fn Sweep.is_blind(self, angle: Int) -> Bool {
   is_in_sectors(@blind, angle)
 }
 
-pub fn Sweep.of(revolution: Revolution, log: WheelLog, settings: Settings) -> Sweep {
-  claim result.readings == revolution.readings
+pub fn Sweep.of(
+  revolution: Revolution,
+  log: WheelLog,
+  settings: Settings,
+  clock_offset: ClockOffset? = 0,
+) -> Sweep {
+  claim result.readings == revolution.readings and result.clock_offset == clock_offset
 
   claim (result.correction is :corrected)
-    == is_covered(log.samples, result.start_time, result.end_time, settings)
+    == (clock_offset is some(offset)
+      and is_covered(log.samples, result.start_time + offset, result.end_time + offset, settings))
 
   claim if result.correction is :corrected { is_corrected_from(result, log.samples, settings) }
   claim is_honest(result, settings.max_angle_gap)
 
   readings = revolution.readings
-  (start_time, end_time) = (revolution.start_time(), revolution.end_time())
-  samples = log.covering(start_time, end_time, settings) catch reason {
-    return assemble(revolution, :uncorrected(reason), [], readings.map(reported_ray), settings)
+  offset = clock_offset else return as_reported(revolution, none, :clock_unknown, settings)
+  (start, end) = (revolution.start_time() + offset, revolution.end_time() + offset)
+  samples = log.covering(start, end, settings) catch reason {
+    return as_reported(revolution, offset, reason, settings)
   }
 
-  poses = sensor_poses(revolution, samples, settings)
+  poses = sensor_poses(revolution, samples, settings, offset)
   rays = List.filled_by(readings.size, i => moved_ray(readings[i], poses[i], settings.min_range))
-  sweep = assemble(revolution, :corrected, poses, rays, settings)
+  sweep = assemble(revolution, offset, :corrected, poses, rays, settings)
   prove identical(
     poses,
-    readings.map(reading => pose_at(reading.time, end_time, samples, settings)),
+    readings.map(reading => pose_at(reading.time + offset, end, samples, settings)),
   )
   sweep
 }
 
+fn as_reported(
+  revolution: Revolution,
+  clock_offset: ClockOffset?,
+  reason: Uncovered,
+  settings: Settings,
+) -> Sweep {
+  rays = revolution.readings.map(reported_ray)
+  assemble(revolution, clock_offset, :uncorrected(reason), [], rays, settings)
+}
+
 fn assemble(
   revolution: Revolution,
+  clock_offset: ClockOffset?,
   correction: Correction,
   poses: [Pose],
   rays: [Ray],
@@ -98,6 +120,7 @@ fn assemble(
   }
 
   claim result.readings == revolution.readings and result.correction == correction
+  claim result.clock_offset == clock_offset
   claim if correction is :corrected { is_seen_from(result, poses, settings.min_range) }
   claim is_honest(result, settings.max_angle_gap)
 
@@ -132,6 +155,7 @@ fn assemble(
     readings: revolution.readings,
     points,
     blind: blind_sectors(rays, settings.max_angle_gap),
+    clock_offset,
   }
 }
 

@@ -59,6 +59,28 @@ test "wheel data that ends early leaves the whole sweep as it was reported" {
   expect sweep.points[0].is_at(1000.0, 0.0)
 }
 
+test "each reading counts as taken at its own time plus the offset" {
+  // The robot is parked for the first 10 ms of the wheels' clock, and then drives 100 mm.
+  var log = rolling(0, 0, end: 10_000)
+  log.add(WheelSample { time: 45_900, left: 100, right: 100 })
+
+  sweep = Sweep.of(revolution(_ => 1000), log, robot, clock_offset: 10_000)
+  expect sweep.correction == :corrected and sweep.points[0].is_at(900.0, 0.0)
+  expect sweep.clock_offset == 10_000 and sweep.start_time == 0 and sweep.end_time == 35_900
+}
+
+test "an offset can put a sweep outside the wheel data, or before that clock began" {
+  (offset, reason) = each((1, Uncovered.wheels_end_early), (-1, :wheels_start_late))
+  sweep = Sweep.of(revolution(_ => 1000), rolling(100, 100), robot, offset)
+  expect sweep.correction == :uncorrected(reason) and sweep.clock_offset == offset
+}
+
+test "with no offset the clock is unknown, whatever the wheel data is like" {
+  sweep = Sweep.of(revolution(_ => 1000), each(rolling(100, 100), WheelLog.new()), robot, none)
+  expect sweep.correction == :uncorrected(:clock_unknown) and sweep.clock_offset is none
+  expect sweep.points[0].is_at(1000.0, 0.0)
+}
+
 test "a missing echo is a reading with no point, in a blind sector that turns with the rest" {
   gappy = revolution(degree => if degree == 90 { none } else { 1000 })
   uncorrected = Sweep.of(gappy, WheelLog.new(), robot)

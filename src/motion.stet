@@ -1,6 +1,6 @@
 // Works out from the wheels where the sensor was at each of a revolution's readings.
 
-import ./readings { Micros, to_radians }
+import ./readings { ClockOffset, Micros, to_radians }
 import ./revolutions { Revolution }
 import ./settings { Settings }
 import ./wheels { WheelSample, is_in_order }
@@ -13,13 +13,17 @@ pub fn sensor_poses(
   revolution: Revolution,
   samples: [WheelSample],
   settings: Settings,
+  offset: ClockOffset = 0,
 ) -> List<Pose> {
   proved require samples.size > 0 and is_in_order(samples)
-  proved require samples[0].time <= revolution.start_time()
-  proved require revolution.end_time() <= samples[samples.size - 1].time
+  proved require samples[0].time <= revolution.start_time() + offset
+  proved require revolution.end_time() + offset <= samples[samples.size - 1].time
   claim result.size == revolution.readings.size
   claim every i, reading in revolution.readings {
-    identical(result[i], pose_at(reading.time, revolution.end_time(), samples, settings))
+    identical(
+      result[i],
+      pose_at(reading.time + offset, revolution.end_time() + offset, samples, settings),
+    )
   }
 
   mount = Pose {
@@ -34,11 +38,12 @@ pub fn sensor_poses(
     invariant poses.size == i and 0 <= at < samples.size
     invariant identical(robot_at_sample, robot_after(samples, at, settings))
     invariant every j in 0..i {
-      identical(poses[j], sensor_at(revolution.readings[j].time, samples, settings))
+      identical(poses[j], sensor_at(revolution.readings[j].time + offset, samples, settings))
     }
 
-    while at + 1 < samples.size and samples[at + 1].time <= reading.time {
-      invariant 0 <= at < samples.size and samples[at].time <= reading.time
+    time = reading.time + offset
+    while at + 1 < samples.size and samples[at + 1].time <= time {
+      invariant 0 <= at < samples.size and samples[at].time <= time
       invariant identical(robot_at_sample, robot_after(samples, at, settings))
 
       next = samples[at + 1]
@@ -47,7 +52,7 @@ pub fn sensor_poses(
     }
 
     since_sample = match samples.get(at + 1) {
-      some(next) => driven(samples[at], next, reading.time, settings)
+      some(next) => driven(samples[at], next, time, settings)
       none => Pose {}
     }
 
@@ -86,13 +91,13 @@ fn Pose.seen_from(self, viewer: Pose) -> Pose {
 }
 
 // Where the sensor was at `time`, as seen from where it was at `end`.
-pub spec fn pose_at(time: Micros, end: Micros, samples: [WheelSample], settings: Settings) -> Pose {
+pub spec fn pose_at(time: Int, end: Int, samples: [WheelSample], settings: Settings) -> Pose {
   opaque
   sensor_at(time, samples, settings).seen_from(sensor_at(end, samples, settings))
 }
 
 // Where the sensor was at `time`, as seen from where the robot was at the first sample.
-spec fn sensor_at(time: Micros, samples: [WheelSample], settings: Settings) -> Pose {
+spec fn sensor_at(time: Int, samples: [WheelSample], settings: Settings) -> Pose {
   at = samples.find_last_where(sample => sample.time <= time) else return Pose {}
   since = if at + 1 < samples.size {
     driven(samples[at], samples[at + 1], time, settings)

@@ -20,9 +20,10 @@ pub spec fn is_corrected_from(sweep: Sweep, samples: [WheelSample], settings: Se
 
 pub spec fn is_corrected_with(sweep: Sweep, samples: [WheelSample], settings: Settings) -> Bool {
   opaque
-  poses = sweep.readings.map(reading => pose_at(reading.time, sweep.end_time, samples, settings))
-  spans(samples, sweep.start_time, sweep.end_time, settings)
-    and is_seen_from(sweep, poses, settings.min_range)
+  offset = sweep.clock_offset else return false
+  (start, end) = (sweep.start_time + offset, sweep.end_time + offset)
+  poses = sweep.readings.map(reading => pose_at(reading.time + offset, end, samples, settings))
+  spans(samples, start, end, settings) and is_seen_from(sweep, poses, settings.min_range)
 }
 
 // Each reading was taken at its pose in `poses`, and is shown as it looks from the origin.

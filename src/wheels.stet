@@ -16,6 +16,8 @@ pub type Uncovered =
   | wheel_gap
   // A count changed faster than max_wheel_speed allows.
   | wheel_jump
+  // The sweep has no confirmed offset from the wheels' clock. This comes before the other reasons.
+  | clock_unknown
 
 pub type WheelLog { pub readonly samples: List<WheelSample> = [] }
   claim is_in_order(@samples)
@@ -54,7 +56,7 @@ pub fn WheelLog.forget_through(edit self, time: Micros) {
 }
 
 // Returns the samples from the last one at or before `start` to the first one at or after `end`.
-pub fn WheelLog.covering(self, start: Micros, end: Micros, settings: Settings) -> [WheelSample]
+pub fn WheelLog.covering(self, start: Int, end: Int, settings: Settings) -> [WheelSample]
     fails Uncovered {
   proved require start <= end
 
