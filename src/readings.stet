@@ -27,5 +27,6 @@ pub data Reading {
 
 // A length of time in microseconds, of up to a minute.
 pub type Interval = Int where 1 <= it <= max_interval
+pub type IntervalOrZero = Int where 0 <= it <= max_interval
 
 pub fn to_radians(hundredths: Int) -> F64 { (F64(hundredths) / 100.0).to_radians() }

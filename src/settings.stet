@@ -1,6 +1,6 @@
 // Describes the robot, and how far its data is trusted.
 
-import ./readings { Angle, Interval }
+import ./readings { Angle, Interval, IntervalOrZero }
 
 // The ranges are far wider than any robot needs. They keep out zeros, NaNs and infinities.
 pub type Length = F64 where 0.000_001 <= it <= 100_000.0
@@ -31,6 +31,16 @@ pub data Settings {
   max_angle_gap: Angle = 300,
   // Blind sectors allow for obstacles that are at least this far from the sensor's final position.
   min_range: Length = 200.0,
+  // Whether the packets' times are on another clock than the wheels'. If not, arrival times and
+  // the next three settings are ignored.
+  sensor_has_own_clock: Bool = false,
+  // The least time from a packet's last reading to its arrival.
+  fixed_delay: IntervalOrZero = 0,
+  // A packet agrees with a sweep's offset if that makes it no more than this much late.
+  clock_tolerance: IntervalOrZero = 2000,
+  // Packets that arrived up to this long before a sweep's last one count toward its offset. Those
+  // that agree have to span half of this to confirm it.
+  clock_window: Interval = 1_000_000,
 }
 
 // Returns the default settings for a robot with these wheels.
