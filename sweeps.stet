@@ -3,11 +3,12 @@
 
 must only panic explicitly
 
+import ./src/clock { Arrival, SensorClock }
 import ./src/correction { Sweep, is_honest }
 import ./src/history { History, readings_add_up }
 import ./src/packets { Packet, SpinRate }
 import ./src/placement { older_samples_change_nothing }
-import ./src/readings { Micros, Reading }
+import ./src/readings { ClockOffset, Micros, Reading }
 import ./src/revolutions { Revolution, Splitter }
 import ./src/settings { Settings }
 import ./src/stream { Decoder, LineCounts, leftover, packets_in }
@@ -15,6 +16,10 @@ import ./src/timeline { Timeline }
 import ./src/wheels { WheelLog, WheelSample, is_end_of }
 
 pub type BadWheelTime = out_of_range | repeated
+pub type BadArrivalTime = | out_of_range
+
+// A revolution that has ended, and its offset if that was confirmed.
+data Finished { revolution: Revolution, offset: ClockOffset? }
 
 // A reading moves from `splitter` to `waiting` when its revolution ends, and from there to `ready`
 // when the wheel data has caught up with it, or has been given up on.
@@ -22,10 +27,11 @@ pub type Builder {
   settings: Settings,
   decoder: Decoder = Decoder.new(),
   splitter: Splitter,
-  waiting: List<Revolution> = [],
+  waiting: List<Finished> = [],
   ready: List<Sweep> = [],
   wheels: WheelLog = WheelLog.new(),
   timeline: Timeline,
+  sensor_clock: SensorClock,
   // The settings, readings and wheel samples that were given. Only claims read it.
   history: ProofOnly<History>,
 }
@@ -40,11 +46,11 @@ pub type Builder {
   claim @wheels.samples.is_empty() or @wheels.latest_time() == @timeline.wheel_time
   claim is_end_of(@wheels.samples, @history.run.samples)
   claim @history.run.has_all_after(@timeline.doubtful_until, @splitter.open)
-  claim every revolution in @waiting {
-    @history.run.has_all_after(@timeline.doubtful_until, revolution.readings)
+  claim every finished in @waiting {
+    @history.run.has_all_after(@timeline.doubtful_until, finished.revolution.readings)
   }
-  claim every revolution in @waiting {
-    revolution.end_time() - revolution.start_time() <= @settings.max_sweep_time
+  claim every finished in @waiting {
+    finished.revolution.end_time() - finished.revolution.start_time() <= @settings.max_sweep_time
   }
   claim every sweep in @ready {
     sweep.end_time - sweep.start_time <= @settings.max_sweep_time
@@ -54,7 +60,7 @@ pub type Builder {
 
 // The readings that have arrived and haven't been handed over, oldest first.
 spec fn Builder.held(self) -> [Reading] {
-  readings_of(@ready) + @waiting.flat_map(revolution => revolution.readings) + @splitter.open
+  readings_of(@ready) + @waiting.flat_map(finished => finished.revolution.readings) + @splitter.open
 }
 
 // The oldest revolution that's waiting has a reason to.
@@ -62,11 +68,13 @@ spec fn Builder.is_prompt(self) -> Bool {
   if @waiting.first() is some(oldest) { @has_to_wait(oldest) } else { true }
 }
 
-// The wheels haven't reached its end, and the sensor has gone on for no more than `max_lag`.
-spec fn Builder.has_to_wait(self, revolution: Revolution) -> Bool {
-  end = revolution.readings[revolution.readings.size - 1].time
+// It has an offset, the wheels haven't reached its end, and the sensor's stream has gone on for no
+// more than `max_lag`.
+spec fn Builder.has_to_wait(self, finished: Finished) -> Bool {
+  offset = finished.offset else return false
+  end = finished.revolution.readings[finished.revolution.readings.size - 1].time + offset
   (every sample in @wheels.samples { sample.time < end })
-    and (@timeline.sensor_time else 0) <= end + @settings.max_lag
+    and if @timeline.sensor_time is some(now) { now <= end + @settings.max_lag }
 }
 
 spec fn readings_of(sweeps: [Sweep]) -> [Reading] { sweeps.flat_map(sweep => sweep.readings) }
@@ -80,11 +88,13 @@ export fn Builder.new(settings: Settings) -> Builder {
     settings,
     splitter: Splitter.new(settings.max_sweep_time),
     timeline: Timeline.new(settings.max_lag),
+    sensor_clock: SensorClock.new(settings),
     history: proof_only(History { settings }),
   }
 }
 
-// Takes the next bytes from the sensor. They may begin and end anywhere in a packet.
+// Takes the next bytes from the sensor. They may begin and end anywhere in a packet. If the sensor
+// has its own clock, use `push_bytes_at`, since a sweep can't be corrected without arrival times.
 export fn Builder.push_bytes(edit self, bytes: [u8]) {
   spec stream = old @decoder.unread + bytes
   claim @held() == (old self).held() + readings_in(packets_in(stream))
@@ -92,21 +102,34 @@ export fn Builder.push_bytes(edit self, bytes: [u8]) {
   claim @decoder.unread == leftover(stream)
   claim if (old self).is_prompt() { @is_prompt() }
 
-  found = @decoder.push(bytes)
-  for at, packet in found {
-    // Every reading of the packets so far is held, once and in order.
-    invariant @held() == (old self).held() + readings_in(found[..at])
-
-    // The history has the packets so far, and the lemma joins this one's readings on.
-    invariant identical(@history, (old @history).with_readings(readings_in(found[..at])))
-
-    proof readings_add_up(old @history, readings_in(found[..at]), packet.readings)
-    @add_packet(packet)
-  }
+  @add_bytes(bytes, none)
 }
 
-// Takes the encoders' running counts at `time`, in microseconds on the sensor's clock. A time
-// that's negative, over 2^62 or the same as the last one is refused, and changes nothing.
+// Takes the next bytes from the sensor, and when they arrived, in microseconds on the wheels'
+// clock. A time that's negative or over 2^62 is reported, and the bytes are still read, as if they
+// had none. If the clock is shared, the time is ignored.
+export fn Builder.push_bytes_at(edit self, bytes: [u8], arrival_time: Int) fails BadArrivalTime {
+  spec stream = old @decoder.unread + bytes
+  claim @held() == (old self).held() + readings_in(packets_in(stream))
+  claim @decoder.unread == leftover(stream)
+  claim if (old self).is_prompt() { @is_prompt() }
+  claim fails == (@settings.sensor_has_own_clock and (arrival_time < 0 or arrival_time > 1 << 62))
+
+  if not @settings.sensor_has_own_clock { return @add_bytes(bytes, none) }
+  time = Micros.of(arrival_time) else {
+    @add_bytes(bytes, none)
+    fail :out_of_range
+  }
+
+  if @timeline.goes_back(:sensor, time) { @restart_clock() }
+  @timeline.hear(:sensor, time)
+  @add_bytes(bytes, time)
+  @release_due()
+}
+
+// Takes the encoders' running counts at `time`, in microseconds. That's on the sensor's clock,
+// unless it has its own. A time that's negative, over 2^62 or the same as the last one is refused,
+// and changes nothing.
 export fn Builder.push_wheels(edit self, time: Int, left: i32, right: i32) fails BadWheelTime {
   claim @held() == (old self).held() and @decoder.unread == old @decoder.unread
   claim fails == (time < 0 or time > 1 << 62 or old @timeline.wheel_time == time)
@@ -150,31 +173,63 @@ export fn Builder.flush(edit self) {
   claim identical(@history, old @history)
   claim @waiting.is_empty() and @splitter.open.is_empty()
 
-  if @splitter.finish() is some(revolution) { @waiting.push(revolution) }
+  if @splitter.finish() is some(revolution) {
+    @waiting.push(Finished { revolution, offset: @sensor_clock.end_sweep() })
+  }
+
   @release(@waiting.size)
 }
 
 export fn Builder.line_counts(self) -> LineCounts { @decoder.counts }
 
-fn Builder.add_packet(edit self, packet: Packet) {
+fn Builder.add_bytes(edit self, bytes: [u8], arrival_time: Micros?) {
+  spec stream = old @decoder.unread + bytes
+  claim @held() == (old self).held() + readings_in(packets_in(stream))
+  claim identical(@history, (old @history).with_readings(readings_in(packets_in(stream))))
+  claim @decoder.unread == leftover(stream)
+  claim if (old self).is_prompt() { @is_prompt() }
+
+  found = @decoder.push(bytes)
+  for at, packet in found {
+    // Every reading of the packets so far is held, once and in order.
+    invariant @held() == (old self).held() + readings_in(found[..at])
+
+    // The history has the packets so far, and the lemma joins this one's readings on.
+    invariant identical(@history, (old @history).with_readings(readings_in(found[..at])))
+
+    proof readings_add_up(old @history, readings_in(found[..at]), packet.readings)
+    @add_packet(packet, arrival_time)
+  }
+}
+
+fn Builder.add_packet(edit self, packet: Packet, arrival_time: Micros?) {
   claim @held() == (old self).held() + packet.readings and @decoder.unread == old @decoder.unread
   claim identical(@history, (old @history).with_readings(packet.readings))
   claim @is_prompt()
 
-  for reading in packet.readings { @add_reading(reading, packet.spin_rate) }
+  arrival = arrival_time.map(time => Arrival { time, last_reading: packet.end_time() })
+  for reading in packet.readings { @add_reading(reading, packet.spin_rate, arrival) }
 
   @release_due()
 }
 
-fn Builder.add_reading(edit self, reading: Reading, spin_rate: SpinRate) {
+fn Builder.add_reading(edit self, reading: Reading, spin_rate: SpinRate, arrival: Arrival?) {
   claim @held() == (old self).held() + [reading] and @decoder.unread == old @decoder.unread
   claim identical(@history, (old @history).with_reading(reading))
 
-  if @timeline.goes_back(:sensor, reading.time) { @restart_clock() }
+  if not @settings.sensor_has_own_clock {
+    if @timeline.goes_back(:sensor, reading.time) { @restart_clock() }
+    @timeline.hear(:sensor, reading.time)
+  }
 
-  @timeline.hear(:sensor, reading.time)
   @history = proof_only(@history.with_reading(reading))
-  if @splitter.add(reading, spin_rate) is some(revolution) { @waiting.push(revolution) }
+
+  // The reading that ends a revolution isn't in it, so its packet is only heard afterward.
+  if @splitter.add(reading, spin_rate) is some(revolution) {
+    @waiting.push(Finished { revolution, offset: @sensor_clock.end_sweep() })
+  }
+
+  @sensor_clock.hear(reading.time, arrival)
 }
 
 // Once a clock has gone back, a time no longer means what it did. So every reading so far is
@@ -195,7 +250,10 @@ fn Builder.forget_samples_before(edit self, time: Int) {
   claim identical(@history, old @history)
   claim if (old self).is_prompt() { @is_prompt() }
 
-  if @splitter.open.first() is some(first) and @wheels.would_lose(first.time, time) { @flush() }
+  if @splitter.open.first() is some(first) and @sensor_clock.estimate() is some(offset) {
+    if @wheels.would_lose(first.time + offset, time) { @flush() }
+  }
+
   @wheels.forget_before(time)
 }
 
@@ -205,17 +263,18 @@ fn Builder.release_due(edit self) {
   claim @is_prompt()
 
   // No revolution is given up on early.
-  claim every revolution in (old @waiting)[..old @waiting.size - @waiting.size] {
-    not (old self).has_to_wait(revolution)
+  claim every finished in (old @waiting)[..old @waiting.size - @waiting.size] {
+    not (old self).has_to_wait(finished)
   }
 
-  @release(@waiting.find_where(revolution => not @is_due(revolution)) else @waiting.size)
+  @release(@waiting.find_where(finished => not @is_due(finished)) else @waiting.size)
 }
 
-fn Builder.is_due(self, revolution: Revolution) -> Bool {
-  end = revolution.end_time()
+fn Builder.is_due(self, finished: Finished) -> Bool {
+  offset = finished.offset else return true
+  end = finished.revolution.end_time() + offset
   have_wheels_caught_up = @wheels.latest_time() is some(latest) and latest >= end
-  have_wheels_caught_up or (@timeline.sensor_time is some(now) and now - end > @settings.max_lag)
+  have_wheels_caught_up or (@timeline.sensor_time is some(now) and now - @settings.max_lag > end)
 }
 
 // Makes sweeps of the oldest `count` revolutions that are waiting.
@@ -228,12 +287,14 @@ fn Builder.release(edit self, count: Size) {
   // This leaves no sample from which a doubtful reading could be corrected.
   if @timeline.doubtful_until is some(time) { @wheels.forget_through(time) }
 
-  released = @waiting[..count].map(revolution => Sweep.of(revolution, @wheels, @settings))
+  released = @waiting[..count].map(
+    finished => Sweep.of(finished.revolution, @wheels, @settings, finished.offset)
+  )
   proof flat_map_same(
     released,
     sweep => sweep.readings,
     @waiting[..count],
-    revolution => revolution.readings,
+    finished => finished.revolution.readings,
   )
   prove every sweep in released { @history.bears_out(sweep) } by {
     older_samples_change_nothing(sweep, @wheels.samples, @history.run.samples, @settings)

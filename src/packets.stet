@@ -23,7 +23,11 @@ const steps = readings_per_packet - 1
 // Hundredths of a degree per second. The limit is half a turn at one reading a microsecond.
 pub type SpinRate = Int where 0 <= it <= half_turn * 1_000_000 / steps
 
-pub data Packet { readings: List<Reading>, spin_rate: SpinRate }
+pub type Packet { pub readonly readings: List<Reading>, pub readonly spin_rate: SpinRate }
+  claim @readings.size > 0 and @readings[@readings.size - 1].time > 0
+  claim every reading in @readings { reading.time <= @readings[@readings.size - 1].time }
+
+pub fn Packet.end_time(self) -> Micros { @readings[@readings.size - 1].time }
 
 pub fn has_marker(frame: [u8]) -> Bool { frame.starts_with(marker) }
 

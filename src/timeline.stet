@@ -1,4 +1,5 @@
-// Follows the clock that the sensor and the wheels share, through its restarts.
+// Follows the wheels' clock through its restarts. The sensor's stream is timed by its readings if
+// it shares that clock, and by its arrival times if it has its own.
 //
 // A restart shows as a stream's time going back. The other stream may be up to `max_lag` behind, so
 // for that long what it sends can still be from before the restart. Nothing that it sends can end
@@ -37,7 +38,7 @@ pub fn Timeline.doubts(self, stream: Stream) -> Bool {
   restart is some(from) and latest is some(to) and to - from <= @max_lag
 }
 
-// Takes the time of a stream's next reading or sample.
+// Takes the time of a stream's next reading, arrival or sample.
 pub fn Timeline.hear(edit self, stream: Stream, time: Micros) {
   goes_back = @goes_back(stream, time)
   if goes_back { @doubtful_until = none }

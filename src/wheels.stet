@@ -42,7 +42,7 @@ pub fn WheelLog.forget_before(edit self, time: Int) {
 }
 
 // Returns whether `forget_before(time)` would drop the first sample of a sweep from `start`.
-pub fn WheelLog.would_lose(self, start: Micros, time: Int) -> Bool {
+pub fn WheelLog.would_lose(self, start: Int, time: Int) -> Bool {
   0 < @count_through(start) < @count_through(time)
 }
 
