@@ -123,7 +123,9 @@ export fn Builder.push_bytes_at(edit self, bytes: [u8], arrival_time: Int) fails
 
   if @timeline.goes_back(:sensor, time) { @restart_clock() }
   @timeline.hear(:sensor, time)
-  @add_bytes(bytes, time)
+
+  // A time that may be from before the wheels' restart mustn't set the offset of a sweep after it.
+  @add_bytes(bytes, if @timeline.doubts(:sensor) { none } else { time })
   @release_due()
 }
 
@@ -232,8 +234,8 @@ fn Builder.add_reading(edit self, reading: Reading, spin_rate: SpinRate, arrival
   @sensor_clock.hear(reading.time, arrival)
 }
 
-// Once a clock has gone back, a time no longer means what it did. So every reading so far is
-// settled with the wheel samples so far, and nothing later is corrected with them.
+// Once the wheels' clock has gone back, a time no longer means what it did. So every reading so far
+// is settled with the samples and arrival times so far, and nothing later is corrected with them.
 fn Builder.restart_clock(edit self) {
   claim @held() == (old self).held() and @decoder.unread == old @decoder.unread
   claim @wheels.samples.is_empty() and @waiting.is_empty() and @splitter.open.is_empty()
@@ -241,6 +243,7 @@ fn Builder.restart_clock(edit self) {
 
   @flush()
   @wheels = WheelLog.new()
+  @sensor_clock.forget_earlier()
 }
 
 // A sweep that began that long ago has run out of time, though a quiet sensor sends no reading to

@@ -191,3 +191,55 @@ test "a sweep waits for its wheels through a reboot, and those with no offset wa
   expect rig.builder.take_sweeps().map(sweep => (sweep.correction, sweep.readings.size))
     == [(:corrected, 400), (:corrected, 16), (:uncorrected(:clock_unknown), 384)]
 }
+
+// Goes on from packet `from`, after the wheels' clock has been put back by this much.
+fn Rig.spin_after_restart(edit self, from: Int, to: Int, set_back: Int) {
+  for n in from..to { @deliver(packet(n, usual_start(n)), due(n) - set_back) }
+}
+
+test "when an arrival time goes back, the open sweep is settled and earlier packets stop counting" {
+  var rig = Rig {}
+  rig.spin(0, 260, usual_start)
+  rig.roll_until(6_040_000)
+
+  // The step is within the tolerance, so the earlier packets would still have agreed.
+  rig.builder.push_bytes_at([], due(259) - 1)
+  expect outcomes(rig.builder.take_sweeps()) == unknown(5) + corrected(5) + [cut_short]
+  rig.spin(260, 500, usual_start)
+  expect outcomes(rig.finish())[1..] == unknown(4) + corrected(5)
+}
+
+test "after the wheels' clock restarts, correction resumes in `max_lag` and half a window" {
+  var rig = Rig {}
+  rig.spin(0, 250, usual_start)
+  rig.roll_until(6_000_000)
+  rig.next_sample = 0
+  rig.spin_after_restart(250, 500, 6_000_000)
+  expect outcomes(rig.finish())
+    == unknown(5) + corrected(5) + unknown(7) + corrected(3, -71_000_000)
+}
+
+test "wheel samples correct nothing until arrival times have run on from a restart for `max_lag`" {
+  var rig = Rig { builder: Builder(Settings { ..robot, clock_window: 100_000 }) }
+  rig.builder.push_bytes_at([], 9_000_000)
+  rig.spin(0, 100, usual_start)
+  late = Outcome { ..corrected(1)[0], correction: :uncorrected(:wheels_start_late), x: 1000.0 }
+  expect outcomes(rig.finish()) == [late, late, late] + corrected(1)
+}
+
+test "arrival times that were on their way when the wheels restarted set no offset" {
+  // The clock restarts when it's at 600 ms, with the packets of its last 200 ms still to be pushed.
+  var rig = Rig { next_sample: 0 }
+  rig.roll_until(600_000)
+  rig.next_sample = 0
+  rig.roll_until(0)
+  for n in 100..150 {
+    rig.builder.push_bytes_at(packet(n, usual_start(n)), due(n) - 5_000_000)
+  }
+
+  // The port then stalls, so that no arrival time goes back. Packet 249 is just 600 ms late, which
+  // gives it the same lead as those from before the restart.
+  for n in 150..400 { rig.deliver(packet(n, usual_start(n)), due(399) - 5_600_000) }
+
+  expect outcomes(rig.finish()) == unknown(12)
+}
