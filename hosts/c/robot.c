@@ -19,6 +19,17 @@ static uint32_t crc32(const uint8_t *bytes, size_t size) {
   return ~crc;
 }
 
+void write_packet(uint8_t *packet, int64_t time, int interval, int first_angle, int last_angle,
+                  const uint16_t *distances) {
+  uint8_t *at = put(packet, 0x5aa5, 2);
+  at = put(at, time, 8);
+  at = put(at, interval, 2);
+  at = put(at, first_angle, 2);
+  at = put(at, last_angle, 2);
+  for (int i = 0; i < sweeps_readings_per_packet; i++) at = put(at, distances[i], 2);
+  put(at, crc32(packet, sweeps_packet_size - 4), 4);
+}
+
 static double radians(int64_t hundredths) { return hundredths * M_PI / 18000; }
 
 static Pose offset(Pose from, double forward, double left, double turn) {
@@ -51,16 +62,13 @@ static int32_t ticks(const Robot *robot, double rolled) {
 Traffic robot_step(Robot *robot) {
   const sweeps_Settings *build = &robot->build;
   Traffic traffic = {0};
-  uint8_t *at = put(traffic.packet, 0x5aa5, 2);
-  at = put(at, robot->shots * SHOT_MICROS, 8);
-  at = put(at, SHOT_MICROS, 2);
-  at = put(at, robot->shots * SHOT_ANGLE % sweeps_full_turn, 2);
-  at = put(at, (robot->shots + sweeps_readings_per_packet - 1) * SHOT_ANGLE % sweeps_full_turn, 2);
+  int64_t first = robot->shots, last = first + sweeps_readings_per_packet - 1;
+  uint16_t distances[sweeps_readings_per_packet];
 
   for (int i = 0; i < sweeps_readings_per_packet; i++, robot->shots++) {
     Pose sensor = offset(robot->pose, build->sensor_forward, build->sensor_left, radians(build->sensor_heading));
     robot->sensor_poses[robot->shots % REMEMBERED_POSES] = sensor;
-    at = put(at, fire(robot, sensor, radians(robot->shots * SHOT_ANGLE % sweeps_full_turn)), 2);
+    distances[i] = fire(robot, sensor, radians(robot->shots * SHOT_ANGLE % sweeps_full_turn));
 
     if (robot->shots % SHOTS_PER_WHEEL_SAMPLE == 0) {
       traffic.has_wheels = true;
@@ -71,12 +79,14 @@ Traffic robot_step(Robot *robot) {
     drive_for_one_shot(robot);
   }
 
-  put(at, crc32(traffic.packet, sweeps_packet_size - 4), 4);
+  write_packet(traffic.packet, robot->sensor_start + first * SHOT_MICROS, SHOT_MICROS,
+               first * SHOT_ANGLE % sweeps_full_turn, last * SHOT_ANGLE % sweeps_full_turn, distances);
+  traffic.due_time = last * SHOT_MICROS + build->fixed_delay;
   return traffic;
 }
 
 Pose robot_sensor_at(const Robot *robot, int64_t time) {
-  return robot->sensor_poses[time / SHOT_MICROS % REMEMBERED_POSES];
+  return robot->sensor_poses[(time - robot->sensor_start) / SHOT_MICROS % REMEMBERED_POSES];
 }
 
 double robot_wall_error(const Robot *robot, const sweeps_Sweep *sweep) {

@@ -16,6 +16,7 @@ typedef struct {
   double turn_rate;       // Radians a second, to the left.
   bool has_post;          // A black post swallows the beams that hit it.
   double post_x, post_y;
+  int64_t sensor_start;   // What the sensor's clock shows when the wheels' shows zero.
 
   // The rest starts at zero.
   Pose pose;
@@ -27,6 +28,7 @@ typedef struct {
 // What the ports deliver in the time of one packet.
 typedef struct {
   uint8_t packet[sweeps_packet_size];
+  int64_t due_time;  // When the packet arrives on the wheels' clock, if it isn't late.
   bool has_wheels;
   int64_t wheel_time;
   int32_t left_ticks, right_ticks;
@@ -36,7 +38,10 @@ enum { PACKETS_PER_SECOND = 312 };  // Rounded down.
 
 Traffic robot_step(Robot *robot);
 
-// Where the sensor really was at a recent reading.
+void write_packet(uint8_t *packet, int64_t time, int interval, int first_angle, int last_angle,
+                  const uint16_t *distances);
+
+// Where the sensor really was at a recent reading, whose time is on the sensor's clock.
 Pose robot_sensor_at(const Robot *robot, int64_t time);
 
 // How far from the nearest wall a sweep's worst point is, if it's drawn from the sensor's true final pose.

@@ -15,6 +15,7 @@ static const double WALL_TOLERANCE = 3;
 typedef struct {
   int lose_one_packet_in;  // Zero means that none is lost.
   int64_t wheels_silent_from, wheels_silent_to;
+  int most_late;  // Each packet is late by a random time of up to this.
 } Faults;
 
 typedef struct {
@@ -79,7 +80,9 @@ static Totals drive(int seconds, double swerve, Faults faults) {
 
     size_t cut = n % sweeps_packet_size;
     sweeps_Builder_push_bytes(&builder, (sweeps_Bytes){traffic.packet, cut});
-    sweeps_Builder_push_bytes(&builder, (sweeps_Bytes){traffic.packet + cut, sweeps_packet_size - cut});
+    sweeps_Bytes rest = {traffic.packet + cut, sweeps_packet_size - cut};
+    int64_t arrival = traffic.due_time + (faults.most_late ? rand() % (faults.most_late + 1) : 0);
+    EXPECT(sweeps_Builder_push_bytes_at(&builder, rest, arrival).kind == sweeps_NothingOrBadArrivalTime_ok);
 
     bool is_silent = faults.wheels_silent_from <= traffic.wheel_time && traffic.wheel_time < faults.wheels_silent_to;
     if (traffic.has_wheels && !is_silent) {
@@ -146,6 +149,23 @@ static void a_post_that_was_driven_past_is_blind(void) {
   EXPECT(missing_echoes > sweeps && blind_angles < sweeps * sweeps_full_turn / 2);
 }
 
+static void walls_are_straight_when_the_sensor_has_its_own_clock(void) {
+  srand(3);
+  for (int trial = 0; trial < 300; trial++) {
+    build_robot(between(-1500, 1500), between(-4, 4));
+    robot.build.sensor_has_own_clock = true;
+    robot.build.fixed_delay = rand() % 20000;
+    robot.sensor_start = rand();
+    robot.has_post = true;
+    robot.post_x = between(-1500, 1500);
+    robot.post_y = between(-1500, 1500);
+
+    // The first four sweeps end within half a window, and the fifth just after it.
+    Totals totals = drive(1, between(-4, 4), (Faults){.lose_one_packet_in = trial % 2 * 17, .most_late = 2000});
+    EXPECT(totals.sweeps == 10 && totals.uncorrected == 4 + 1);
+  }
+}
+
 static void without_wheel_data_walls_are_bent_and_labeled_so(void) {
   build_robot(500, 2);
   Totals totals = drive(2, 0, (Faults){.wheels_silent_to = INT64_MAX});
@@ -171,12 +191,64 @@ static void an_hour_of_circling_loses_nothing(void) {
   EXPECT(totals.sweeps == 35444 && totals.uncorrected == 1 && totals.missing_echoes == 0);
 }
 
+#define CALL(heap, call) EXPECT(sweeps_TRY(heap, call) == sweeps_RETURNED)
+
+// A sweep is 25 packets of 4 ms, and the sensor's clock gains this many parts in a million.
+static void an_hour_of_drift_is_followed_in_steady_memory(int gain) {
+  enum { PACKETS = 900000, PACKETS_PER_SWEEP = 25, START = 5000000 };
+  sweeps_Settings settings = sweeps_Settings_new(1, 200);
+  settings.sensor_has_own_clock = true;
+  settings.fixed_delay = 1000;
+  sweeps_Heap heap = {0};
+  sweeps_Builder builder;
+  CALL(&heap, sweeps_Builder_new(&settings, &builder));
+
+  uint16_t distances[sweeps_readings_per_packet];
+  for (int i = 0; i < sweeps_readings_per_packet; i++) distances[i] = 1000;
+
+  srand(4);
+  static int64_t n, wheel_time, taken;  // These are static because sweeps_TRY uses setjmp.
+  wheel_time = START - 10000, taken = 0;
+  for (n = 0; n < PACKETS + 500; n++) {  // The wheels go on for two more seconds.
+    int64_t arrival = START + 4750 + 4000 * n + rand() % 4001;
+    for (; wheel_time <= arrival; wheel_time += 10000) {
+      CALL(&heap, sweeps_Builder_push_wheels(&builder, wheel_time, wheel_time / 1000, wheel_time / 1000));
+    }
+
+    uint8_t packet[sweeps_packet_size];
+    int64_t time = 70000000 + 4000 * n + 4000 * n * gain / 1000000;
+    write_packet(packet, time, 250, 1440 * n % sweeps_full_turn, (1440 * n + 1350) % sweeps_full_turn, distances);
+    if (n < PACKETS) CALL(&heap, sweeps_Builder_push_bytes_at(&builder, (sweeps_Bytes){packet, sizeof packet}, arrival));
+
+    sweeps_SweepList ready;
+    CALL(&heap, ready = sweeps_Builder_take_sweeps(&builder));
+    for (size_t i = 0; i < ready.size; i++, taken++) {
+      const sweeps_Sweep *sweep = &ready.data[i];
+      int64_t true_end = START + 99750 + 100000 * taken;
+      EXPECT(sweep->readings.size == PACKETS_PER_SWEEP * sweeps_readings_per_packet);
+      if (taken < 10) continue;
+      EXPECT(sweep->correction.kind == sweeps_Correction_corrected && sweep->clock_offset.is_some);
+      EXPECT(llabs(sweep->end_time + sweep->clock_offset.value - true_end) <= 1000);
+    }
+    CALL(&heap, sweeps_drop_SweepList(&ready));
+
+    // Keeping even a byte for each packet would go over this.
+    EXPECT(heap.size < 200000);
+  }
+
+  EXPECT(taken == PACKETS / PACKETS_PER_SWEEP);
+  CALL(&heap, sweeps_drop_Builder(&builder));
+}
+
 int main(void) {
   walls_are_straight_and_the_post_is_blind_for_any_mount_and_motion();
   a_post_that_was_driven_past_is_blind();
+  walls_are_straight_when_the_sensor_has_its_own_clock();
   without_wheel_data_walls_are_bent_and_labeled_so();
   correction_resumes_after_the_wheels_fall_silent();
   a_bad_setting_is_refused();
   an_hour_of_circling_loses_nothing();
+  an_hour_of_drift_is_followed_in_steady_memory(100);
+  an_hour_of_drift_is_followed_in_steady_memory(-100);
   puts("The C tests passed.");
 }
