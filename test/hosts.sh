@@ -12,6 +12,7 @@ done
 dist/tests
 
 dist/demo dist/demo.svg > dist/demo.txt
+test "$(grep -c ' clock unknown ' dist/demo.txt)" = 4
 test "$(grep -c ' corrected .* off by   [0-2] mm' dist/demo.txt)" = 3
 test "$(grep -c ' uncorrected ' dist/demo.txt)" = 3
 grep -q '</svg>' dist/demo.svg

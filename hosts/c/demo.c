@@ -1,18 +1,29 @@
 // A control loop with a simulated robot in place of the serial ports. The robot drives a tight
-// curve past a black post, and its wheel data stops after 0.35 seconds.
+// curve past a black post. Its sensor has its own clock, its packets are up to 2 ms late, and its
+// wheel data stops after 0.75 seconds.
 //
-// Given a file's name, it also draws the first sweep there as an SVG, before and after correction.
+// Given a file's name, it also draws the first corrected sweep there as an SVG, before and after.
 #include <math.h>
 #include <stdio.h>
 
 #include "robot.h"
 
-static Robot robot = {.speed = 800, .turn_rate = 2.5, .has_post = true, .post_x = -600, .post_y = 1100};
+static Robot robot = {
+    .speed = 800, .turn_rate = 2.5, .has_post = true, .post_x = -600, .post_y = 1100, .sensor_start = 70000000};
 
+static bool is_corrected(const sweeps_Sweep *sweep) { return sweep->correction.kind == sweeps_Correction_corrected; }
+
+static const char *label(const sweeps_Sweep *sweep) {
+  if (is_corrected(sweep)) return "corrected";
+  return sweep->correction.uncorrected == sweeps_Uncovered_clock_unknown ? "clock unknown" : "uncorrected";
+}
+
+// The time is when the sweep ended, on the control program's clock.
 static void print_sweep(const sweeps_Sweep *sweep) {
-  bool is_corrected = sweep->correction.kind == sweeps_Correction_corrected;
-  printf("%3.0f ms  %-11s  %3zu points  walls off by %3.0f mm  blind:", sweep->end_time / 1e3,
-         is_corrected ? "corrected" : "uncorrected", sweep->points.size, robot_wall_error(&robot, sweep));
+  if (sweep->clock_offset.is_some) printf("%4.0f ms", (sweep->end_time + sweep->clock_offset.value) / 1e3);
+  else printf("   ? ms");
+  printf("  %-13s  %3zu points  walls off by %3.0f mm  blind:", label(sweep), sweep->points.size,
+         robot_wall_error(&robot, sweep));
   for (size_t i = 0; i < sweep->blind.size; i++) {
     printf(" %.1f-%.1f", sweep->blind.data[i].first / 100.0, sweep->blind.data[i].last / 100.0);
   }
@@ -61,16 +72,21 @@ int main(int argc, char **argv) {
 
   sweeps_Settings settings = sweeps_Settings_new(0.05, 250);
   settings.sensor_forward = 80;
+  settings.sensor_has_own_clock = true;
+  settings.fixed_delay = 1000;
   robot.build = settings;
 
   sweeps_Builder builder;
   if (!start(&settings, &builder)) return 1;
 
-  enum { PACKETS = 190 };
+  enum { PACKETS = 316 };
   for (int n = 1; n <= PACKETS; n++) {
     Traffic traffic = robot_step(&robot);
-    sweeps_Builder_push_bytes(&builder, (sweeps_Bytes){traffic.packet, sizeof traffic.packet});
-    if (traffic.has_wheels && traffic.wheel_time < 350000) {
+    int64_t now = traffic.due_time + n % 5 * 500;
+    sweeps_NothingOrBadArrivalTime arrived =
+        sweeps_Builder_push_bytes_at(&builder, (sweeps_Bytes){traffic.packet, sizeof traffic.packet}, now);
+    if (arrived.kind != sweeps_NothingOrBadArrivalTime_ok) fputs("Some bytes had a bad arrival time.\n", stderr);
+    if (traffic.has_wheels && traffic.wheel_time < 750000) {
       sweeps_NothingOrBadWheelTime pushed =
           sweeps_Builder_push_wheels(&builder, traffic.wheel_time, traffic.left_ticks, traffic.right_ticks);
       if (pushed.kind != sweeps_NothingOrBadWheelTime_ok) fputs("A wheel sample had a bad time.\n", stderr);
@@ -80,7 +96,8 @@ int main(int argc, char **argv) {
     sweeps_SweepList ready = sweeps_Builder_take_sweeps(&builder);
     for (size_t i = 0; i < ready.size; i++) {
       print_sweep(&ready.data[i]);
-      if (picture && !draw_sweep(&ready.data[i], picture)) {
+      if (!picture || !is_corrected(&ready.data[i])) continue;
+      if (!draw_sweep(&ready.data[i], picture)) {
         perror(picture);
         status = 1;
       }
