@@ -5,7 +5,7 @@ must only panic explicitly
 
 import ./src/clock { Arrival, SensorClock }
 import ./src/correction { Sweep, is_honest }
-import ./src/history { History, readings_add_up }
+import ./src/history { History }
 import ./src/packets { Packet, SpinRate }
 import ./src/placement { older_samples_change_nothing }
 import ./src/readings { ClockOffset, Micros, Reading }
@@ -32,7 +32,7 @@ pub type Builder {
   wheels: WheelLog = WheelLog.new(),
   timeline: Timeline,
   sensor_clock: SensorClock,
-  // The settings, readings and wheel samples that were given. Only claims read it.
+  // The settings, readings, arrival times and wheel samples that were given. Only claims read it.
   history: ProofOnly<History>,
 }
   claim identical(@settings, @history.settings)
@@ -45,9 +45,20 @@ pub type Builder {
   claim if @timeline.doubts(:wheels) { @wheels.samples.is_empty() }
   claim @wheels.samples.is_empty() or @wheels.latest_time() == @timeline.wheel_time
   claim is_end_of(@wheels.samples, @history.run.samples)
-  claim @history.run.has_all_after(@timeline.doubtful_until, @splitter.open)
-  claim every finished in @waiting {
+  claim identical(@sensor_clock.settings, @settings)
+  claim @settings.sensor_has_own_clock
+    or @history.run.has_all_after(@timeline.doubtful_until, @splitter.open)
+  claim @settings.sensor_has_own_clock or every finished in @waiting {
     @history.run.has_all_after(@timeline.doubtful_until, finished.revolution.readings)
+  }
+  claim if @settings.sensor_has_own_clock {
+    (every packet in @sensor_clock.earlier { @history.run.packets.has(packet) })
+      and (every packet in @sensor_clock.own { @history.run.packets.has(packet) })
+      and (@sensor_clock.own.is_empty() or not @splitter.open.is_empty())
+      and (@sensor_clock.lacks_arrival or @history.run.came_in(@splitter.open, @sensor_clock.own))
+  }
+  claim every finished in @waiting {
+    @history.run.supports(finished.offset, finished.revolution.readings, @settings)
   }
   claim every finished in @waiting {
     finished.revolution.end_time() - finished.revolution.start_time() <= @settings.max_sweep_time
@@ -98,7 +109,7 @@ export fn Builder.new(settings: Settings) -> Builder {
 export fn Builder.push_bytes(edit self, bytes: [u8]) {
   spec stream = old @decoder.unread + bytes
   claim @held() == (old self).held() + readings_in(packets_in(stream))
-  claim identical(@history, (old @history).with_readings(readings_in(packets_in(stream))))
+  claim identical(@history, (old @history).with_packets(packets_in(stream), none))
   claim @decoder.unread == leftover(stream)
   claim if (old self).is_prompt() { @is_prompt() }
 
@@ -113,6 +124,7 @@ export fn Builder.push_bytes_at(edit self, bytes: [u8], arrival_time: Int) fails
   claim @held() == (old self).held() + readings_in(packets_in(stream))
   claim @decoder.unread == leftover(stream)
   claim if (old self).is_prompt() { @is_prompt() }
+  claim identical(@history, (old @history).with_packets_at(packets_in(stream), arrival_time))
   claim fails == (@settings.sensor_has_own_clock and (arrival_time < 0 or arrival_time > 1 << 62))
 
   if not @settings.sensor_has_own_clock { return @add_bytes(bytes, none) }
@@ -123,6 +135,7 @@ export fn Builder.push_bytes_at(edit self, bytes: [u8], arrival_time: Int) fails
 
   if @timeline.goes_back(:sensor, time) { @restart_clock() }
   @timeline.hear(:sensor, time)
+  @history = proof_only(@history.with_sensor_time(time))
 
   // A time that may be from before the wheels' restart mustn't set the offset of a sweep after it.
   @add_bytes(bytes, if @timeline.doubts(:sensor) { none } else { time })
@@ -187,7 +200,7 @@ export fn Builder.line_counts(self) -> LineCounts { @decoder.counts }
 fn Builder.add_bytes(edit self, bytes: [u8], arrival_time: Micros?) {
   spec stream = old @decoder.unread + bytes
   claim @held() == (old self).held() + readings_in(packets_in(stream))
-  claim identical(@history, (old @history).with_readings(readings_in(packets_in(stream))))
+  claim identical(@history, (old @history).with_packets(packets_in(stream), arrival_time))
   claim @decoder.unread == leftover(stream)
   claim if (old self).is_prompt() { @is_prompt() }
 
@@ -195,18 +208,15 @@ fn Builder.add_bytes(edit self, bytes: [u8], arrival_time: Micros?) {
   for at, packet in found {
     // Every reading of the packets so far is held, once and in order.
     invariant @held() == (old self).held() + readings_in(found[..at])
+    invariant identical(@history, (old @history).with_packets(found[..at], arrival_time))
 
-    // The history has the packets so far, and the lemma joins this one's readings on.
-    invariant identical(@history, (old @history).with_readings(readings_in(found[..at])))
-
-    proof readings_add_up(old @history, readings_in(found[..at]), packet.readings)
     @add_packet(packet, arrival_time)
   }
 }
 
 fn Builder.add_packet(edit self, packet: Packet, arrival_time: Micros?) {
   claim @held() == (old self).held() + packet.readings and @decoder.unread == old @decoder.unread
-  claim identical(@history, (old @history).with_readings(packet.readings))
+  claim identical(@history, (old @history).with_packet(packet, arrival_time))
   claim @is_prompt()
 
   arrival = arrival_time.map(time => Arrival { time, last_reading: packet.end_time() })
@@ -216,15 +226,16 @@ fn Builder.add_packet(edit self, packet: Packet, arrival_time: Micros?) {
 }
 
 fn Builder.add_reading(edit self, reading: Reading, spin_rate: SpinRate, arrival: Arrival?) {
+  proved require if arrival is some(packet) { reading.time <= packet.last_reading }
   claim @held() == (old self).held() + [reading] and @decoder.unread == old @decoder.unread
-  claim identical(@history, (old @history).with_reading(reading))
+  claim identical(@history, (old @history).with_reading(reading, arrival))
 
   if not @settings.sensor_has_own_clock {
     if @timeline.goes_back(:sensor, reading.time) { @restart_clock() }
     @timeline.hear(:sensor, reading.time)
   }
 
-  @history = proof_only(@history.with_reading(reading))
+  @history = proof_only(@history.with_reading(reading, arrival))
 
   // The reading that ends a revolution isn't in it, so its packet is only heard afterward.
   if @splitter.add(reading, spin_rate) is some(revolution) {
@@ -239,6 +250,7 @@ fn Builder.add_reading(edit self, reading: Reading, spin_rate: SpinRate, arrival
 fn Builder.restart_clock(edit self) {
   claim @held() == (old self).held() and @decoder.unread == old @decoder.unread
   claim @wheels.samples.is_empty() and @waiting.is_empty() and @splitter.open.is_empty()
+  claim @sensor_clock.earlier.is_empty()
   claim identical(@history, old @history)
 
   @flush()

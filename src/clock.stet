@@ -1,8 +1,7 @@
 // Works out each sweep's offset from the sensor's clock to the wheels', from when packets arrived.
 //
-// A packet can be late but never early, so the smallest lead is the nearest to the truth. It's only
-// believed once it has held for half a window, since a stalled port makes many packets late at
-// once.
+// A packet can be late but never early, so the smallest lead is the nearest to the truth. It has to
+// hold for half a window to be believed, since a stalled port makes many packets late at once.
 
 import ./readings { ClockOffset, Micros }
 import ./settings { Settings }
@@ -47,6 +46,17 @@ pub fn SensorClock.estimate(self) -> ClockOffset? {
 
 // Ends the sweep that's under way, and returns its offset if that's confirmed.
 pub fn SensorClock.end_sweep(edit self) -> ClockOffset? {
+  spec counted = old @earlier + old @own
+  claim if not @settings.sensor_has_own_clock { result == 0 and identical(self, old self) }
+  claim if @settings.sensor_has_own_clock and result is some(offset) {
+    not old @lacks_arrival
+      and is_agreed_by(offset, counted, @settings)
+      and every packet in counted { offset <= lead_of(packet, @settings) }
+  }
+
+  claim if @settings.sensor_has_own_clock { @own.is_empty() and not @lacks_arrival }
+  claim every packet in @earlier { counted.has(packet) }
+
   if not @settings.sensor_has_own_clock { return 0 }
 
   @earlier.append(replace(edit @own, []))
@@ -80,5 +90,20 @@ fn agrees(packet: Arrival, offset: ClockOffset, settings: Settings) -> Bool {
 }
 
 fn lead(packet: Arrival, settings: Settings) -> ClockOffset {
+  packet.time - settings.fixed_delay - packet.last_reading
+}
+
+// The offset is one packet's lead, and two whose leads are at most the tolerance above it have
+// their last readings at least half a window apart.
+pub spec fn is_agreed_by(offset: Int, packets: [Arrival], settings: Settings) -> Bool {
+  (any packet in packets { lead_of(packet, settings) == offset })
+    and any earliest in packets, latest in packets {
+      0 <= lead_of(earliest, settings) - offset <= settings.clock_tolerance
+        and 0 <= lead_of(latest, settings) - offset <= settings.clock_tolerance
+        and 2 * (latest.last_reading - earliest.last_reading) >= settings.clock_window
+    }
+}
+
+spec fn lead_of(packet: Arrival, settings: Settings) -> Int {
   packet.time - settings.fixed_delay - packet.last_reading
 }
