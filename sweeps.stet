@@ -208,6 +208,8 @@ fn Builder.add_bytes(edit self, bytes: [u8], arrival_time: Micros?) {
   for at, packet in found {
     // Every reading of the packets so far is held, once and in order.
     invariant @held() == (old self).held() + readings_in(found[..at])
+
+    // The history has the packets so far.
     invariant identical(@history, (old @history).with_packets(found[..at], arrival_time))
 
     @add_packet(packet, arrival_time)

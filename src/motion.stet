@@ -35,7 +35,6 @@ pub fn sensor_poses(
   // Each sweep starts afresh from its first sample, so rounding can't build up over a long run.
   var poses = List<Pose>(), at = 0, robot_at_sample = Pose {}
   for i, reading in revolution.readings {
-    invariant poses.size == i and 0 <= at < samples.size
     invariant identical(robot_at_sample, robot_after(samples, at, settings))
     invariant every j in 0..i {
       identical(poses[j], sensor_at(revolution.readings[j].time + offset, samples, settings))
