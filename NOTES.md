@@ -8,7 +8,7 @@ None. The owner has settled the earlier ones, and README.md states them as limit
    and whatever the arrival times are.
 2. A missing echo is never reported as open space.
 3. A sweep without wheel data covering it is labeled uncorrected. Samples with a gap or a jump between
-   them don't cover it, and nor do samples from the other side of a clock restart.
+   them don't cover it, and nor do samples from the other side of a restart of the wheels' clock.
 4. In a corrected sweep a straight wall is straight, and lies where it would appear from the sweep's
    final position.
 5. A damaged packet gives no wrong readings, and costs none of the good packets around it, however
@@ -68,4 +68,5 @@ When the sensor has its own clock:
 - If the sensor's time goes back, only the sensor has restarted. The sweep that's under way ends there,
   and earlier packets count for no later sweep. Wheel samples are kept, and earlier sweeps wait as usual.
 - When the wheels' clock restarts, earlier packets stop counting. An arrival time that may still be
-  from before that restart gives its packet no lead, as if it had none.
+  from before that restart gives its packet no lead, as if it had none. So correction resumes `max_lag`
+  and half a window after the wheels' time goes back.

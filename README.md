@@ -10,15 +10,20 @@ stet release sweeps.stet --lib c -o out
 cc -O2 -iquote out hosts/c/demo.c hosts/c/robot.c out/libsweeps.a -pthread -lm -o out/demo
 out/demo out/sweep.svg
 ```
-A simulated robot drives a tight curve past a black post, and loses its wheel data halfway. The SVG
-shows the first sweep before and after correction.
+A simulated robot drives a tight curve past a black post. Its sensor has its own clock, whose offset
+takes half a second to confirm, and it loses its wheel data near the end. The SVG shows the first
+corrected sweep before and after correction.
 ```
-101 ms  corrected    503 points  walls off by   1 mm  blind: 105.9-126.2
-203 ms  corrected    503 points  walls off by   0 mm  blind: 95.5-116.1
-304 ms  corrected    502 points  walls off by   1 mm  blind: 84.4-106.2
-406 ms  uncorrected  502 points  walls off by 494 mm  blind: 84.4-88.7
-507 ms  uncorrected  502 points  walls off by 459 mm  blind: 73.7-78.0
-608 ms  uncorrected  499 points  walls off by 475 mm  blind: 62.3-66.6
+   ? ms  clock unknown  503 points  walls off by 633 mm  blind: 115.7-120.0
+   ? ms  clock unknown  503 points  walls off by 652 mm  blind: 105.8-109.3
+   ? ms  clock unknown  502 points  walls off by 684 mm  blind: 95.1-99.3
+   ? ms  clock unknown  502 points  walls off by 494 mm  blind: 84.4-88.7
+ 507 ms  corrected      502 points  walls off by   1 mm  blind: 62.2-82.8
+ 608 ms  corrected      502 points  walls off by   1 mm  blind: 50.3-69.1
+ 710 ms  corrected      501 points  walls off by   1 mm  blind: 38.5-55.5
+ 811 ms  uncorrected    501 points  walls off by 515 mm  blind: 38.8-43.8
+ 913 ms  uncorrected    501 points  walls off by 502 mm  blind: 26.7-31.7
+1011 ms  uncorrected    486 points  walls off by 503 mm  blind: 0.0-0.4 13.2-18.2 349.1-360.0
 ```
 
 ## Use it
@@ -31,11 +36,16 @@ static sweeps_Builder builder;
 void start(void) {
   sweeps_Settings settings = sweeps_Settings_new(0.05, 250);  // mm per tick, mm between the wheels
   settings.sensor_forward = 80;
+  settings.sensor_has_own_clock = true;
+  settings.fixed_delay = 1000;  // No packet arrives sooner than this after its last reading.
   sweeps_Builder_new(&settings, &builder);
 }
 
-void on_sensor_bytes(const uint8_t *bytes, size_t size) {
-  sweeps_Builder_push_bytes(&builder, (sweeps_Bytes){bytes, size});
+// `micros` is when the bytes arrived, on the clock that stamps the wheels.
+void on_sensor_bytes(int64_t micros, const uint8_t *bytes, size_t size) {
+  sweeps_Bytes read = {bytes, size};
+  if (sweeps_Builder_push_bytes_at(&builder, read, micros).kind != sweeps_NothingOrBadArrivalTime_ok)
+    fputs("bad arrival time\n", stderr);  // The bytes were still read, so don't push them again.
 }
 
 void on_wheels(int64_t micros, int32_t left, int32_t right) {
@@ -48,6 +58,8 @@ void each_loop(void) {
   for (size_t i = 0; i < ready.size; i++) {
     const sweeps_Sweep *sweep = &ready.data[i];
     if (sweep->correction.kind != sweeps_Correction_corrected) puts("may be smeared");
+    if (sweep->clock_offset.is_some)
+      printf("ended at %lld\n", (long long)(sweep->end_time + sweep->clock_offset.value));
     if (sweeps_Sweep_is_blind(sweep, 0)) puts("can't see ahead");
     for (size_t p = 0; p < sweep->points.size; p++)
       printf("%.0f %.0f\n", sweep->points.data[p].x, sweep->points.data[p].y);
@@ -57,9 +69,16 @@ void each_loop(void) {
 ```
 - **Units** are millimeters, microseconds, and hundredths of a degree counterclockwise. x is toward
   the sensor's zero mark, and y is to its left.
-- **Wheel times have to be on the same clock as the times in the packets.**
-- **A time that goes back, in either stream, is taken as a restart of that clock.** The sweep that's
-  under way ends there, and those that begin in the next `max_lag` or so may be uncorrected.
+- **If the sensor has its own clock,** say so, and push its bytes with their arrival times. Each sweep
+  then gets an offset to your clock, from the packets that were least late. Until that's confirmed,
+  which takes half a window, sweeps are uncorrected with the reason `clock_unknown`. So is one with a
+  packet that has no arrival time. A sweep's readings, start and end keep the sensor's times.
+  NOTES.md has the exact rules.
+- **Otherwise wheel times have to be on the same clock as the times in the packets.** The offset is
+  then always 0, and you can use `sweeps_Builder_push_bytes`, which takes no time.
+- **A time that goes back is taken as a restart of that clock.** The sweep that's under way ends there.
+  With a shared clock, those that begin in the next `max_lag` or so may be uncorrected. Otherwise
+  correction resumes half a window after the sensor restarts, or up to `max_lag` later if your clock does.
 - **Take the sweeps regularly.** None is ever dropped, and one of 500 readings holds about 55 KB.
 - **Call `sweeps_Builder_flush` when the sensor stops or goes quiet,** to get the last readings. The
   library has no clock of its own. `sweeps_drop_Builder` frees the builder.
@@ -78,19 +97,33 @@ out/sweeps.h describes every field. These settings have defaults:
 | `max_wheel_speed` | 5000 mm/s | A count that changes faster was reset or misread, and covers nothing |
 | `max_angle_gap` | 3° | A wider gap between beams or echoes is blind. Keep it over twice the sensor's step |
 | `min_range` | 200 mm | Blind sectors allow for obstacles from this distance out. More makes them narrower, but a nearer obstacle can look open |
+| `sensor_has_own_clock` | false | Whether the packets' times are on another clock than the wheels'. If not, arrival times and the next three are ignored |
+| `fixed_delay` | 0 | The least time from a packet's last reading to its arrival. It counts toward `max_lag`, so keep it well under that |
+| `clock_tolerance` | 2 ms | How much later than the least late packet another can be, and still agree with it |
+| `clock_window` | 1 s | How long before a sweep's last packet an earlier one still counts. Those that agree have to span half of it |
 
-An hour of data at 5,000 readings a second took the library under 5 seconds on a server, in 2 MB.
+A setting that's a time can be up to a minute.
+
+An hour of data at 5,000 readings a second took the library under 5 seconds on a server, in 2 MB. With
+the sensor's own clock it takes about a sixth longer, or four times as long with a window of a minute.
 
 ## Limits
 - The robot has a left and a right driven wheel, on a flat floor, with no slip.
 - Set `min_range` to the robot's radius. A black obstacle that's nearer than that can look open.
 - An angle that steps back across zero gives an extra short sweep that's almost all blind. No reading
   is lost.
+- **A delay beyond `fixed_delay` that every packet shares can't be detected.** Readings then count as
+  taken that much too late, and their sweeps are still labeled corrected. A `fixed_delay` that's too
+  long has the opposite effect.
+- **Drift within a window can't be detected.** A sweep has one offset, which may come from a packet
+  that's a window old. At 100 parts in a million, that's 0.1 ms with the default window.
+- Stamp arrivals and wheels with a clock that's never stepped forward. A step looks like a stalled
+  port, so the old offset stays in use for up to half a window.
 - With a shared clock, an offset between the two streams can't be told from lag. If it's under
   `max_sweep_time` plus `max_lag`, sweeps are corrected with the wrong motion.
-- A restart can't be seen until a time goes back, so a sweep can be corrected across one if a stream
-  stays silent until the new clock has passed its last time. A control program that knows of a restart
-  should flush, take the sweeps and start a new builder.
+- A restart of the wheels' clock can't be seen until a time goes back, so a sweep can be corrected
+  across one if a stream stays silent until the new clock has passed its last time. A control program
+  that knows of a restart should flush, take the sweeps and start a new builder.
 
 ## The packet
 A packet is 52 bytes, and its numbers are little-endian. hosts/c/robot.c writes one.
@@ -114,7 +147,20 @@ A packet is 52 bytes, and its numbers are little-endian. hosts/c/robot.c writes 
 - Every reading of those packets is handed over in exactly one sweep, unchanged and in order, or is
   still held. After a flush, all that are held are ready to take.
 - No sweep lasts longer than `max_sweep_time`. The oldest finished revolution waits for the wheels
-  only until the sensor has gone more than `max_lag` past its end.
+  only if it has an offset, and only until the sensor's stream has gone more than `max_lag` past its end.
+
+If the sensor has its own clock, all of this holds whatever the arrival times are. Here and below, its
+stream's time is then the arrival time, and a reading counts as taken at its own time plus the offset.
+
+**Offsets**
+- A sweep is labeled corrected only if it has an offset. With a shared clock that's always 0.
+- Otherwise a sweep has an offset only if each of its readings came with an arrival time, and the
+  offset puts none of them later than its packet's arrival, less the fixed delay.
+- That offset is some packet's lead, which is its arrival time less the fixed delay and its last
+  reading's time. Two packets whose leads are at most the tolerance above it have their last readings at
+  least half a window apart. Your clock didn't go back between those packets and the sweep. That they're
+  the packets that count for the sweep is only tested.
+- An arrival time is reported exactly when it's out of range and the sensor has its own clock.
 
 **Labels**
 - A sweep is labeled corrected only if wheel samples that you pushed, one after another, span it from
@@ -147,6 +193,10 @@ No index is out of range and no integer overflows, short of counting 2^56 packet
 - That the wait after a restart is enough to keep the two clocks apart, and that correction then
   resumes. tests/restarts.tests generates lags, silences and several restarts in a row. Some restarts
   can't be seen at all, as the limits above say.
+- Which packets count for a sweep, also after the sensor restarts, that the offset is their smallest
+  lead, and that a sweep does get its offset when they confirm it. tests/offsets.tests compares each
+  offset with a slow model, and hosts/c/tests.c follows a drifting clock for an hour in steady memory.
+- That with a shared clock, arrival times and their settings change no answer (tests/offsets.tests).
 - Where one revolution ends and the next begins.
 - That a sweep waits for its wheel data, that the builder keeps that data for long enough, and so
   that a sweep with good data does get corrected (tests/coverage.tests). Also the reason that an
