@@ -1,12 +1,17 @@
 # Notes
 
 ## Open questions about the spec
-None. The owner has settled the earlier ones, and README.md states them as limits.
+- Should a range with a blind direction in it be "unknown", even if it has points too? It is for now.
+  Its nearest point would call the way clear past a black obstacle, which rule 2 forbids. Every blind
+  sector counts, whether an echo was missing, a packet was lost or no beam went that way. So a robot
+  that turns against its sensor's spin, by about `max_angle_gap` in a sweep, gets "unknown" for a range
+  across the zero mark.
 
 ## Rules that must always hold
 1. Every valid reading belongs to exactly one sweep, even when a packet straddles the zero angle,
    and whatever the arrival times are.
-2. A missing echo is never reported as open space.
+2. A missing echo is never reported as open space. So no distance is given for a range that has a
+   blind direction in it.
 3. A sweep without wheel data covering it is labeled uncorrected. Samples with a gap or a jump between
    them don't cover it, and nor do samples from the other side of a restart of the wheels' clock.
 4. In a corrected sweep a straight wall is straight, and lies where it would appear from the sweep's
@@ -17,6 +22,8 @@ None. The owner has settled the earlier ones, and README.md states them as limit
 7. A sweep is corrected only with a confirmed offset, and no offset puts a reading later than its
    packet's arrival, less the fixed delay.
 8. With a shared clock, arrival times and the settings that go with them change no answer.
+9. No point in a range is nearer than the distance that's given for it.
+10. No direction or spread can crash the control program, and asking about a range changes nothing.
 
 ## Other rules
 - A packet that lost up to four of its last bytes is still good if the next ones happen to be the
@@ -48,6 +55,9 @@ None. The owner has settled the earlier ones, and README.md states them as limit
   apart. That can miss what's right beside the sensor's own path, within as far as the robot drives
   while the beam turns a radian.
 - A blind sector includes the readings at its edges. One that crosses zero is given as two.
+- A range is every direction that's at most the spread from the given one, the shorter way round. It's
+  clear up to its nearest point, or "unknown" if it has no point or touches a blind sector, even at an
+  edge.
 
 When the sensor has its own clock:
 - A packet arrives with its last byte. An arrival time that's negative or over 2^62 is reported, and
