@@ -7,7 +7,7 @@ import ./placement {
 }
 import ./readings { Angle, ClockOffset, Distance, Micros, Reading, full_turn, to_radians }
 import ./revolutions { Revolution }
-import ./sectors { Sector, covers, is_in_sectors }
+import ./sectors { Sector, covers, is_in_range, is_in_sectors, separation }
 import ./settings { Settings }
 import ./wheels { Uncovered, WheelLog, is_covered }
 
@@ -42,11 +42,30 @@ pub data Sweep {
   clock_offset: ClockOffset?,
 }
 
+// How far a range of directions is clear, in millimeters from the sensor.
+pub type Clearance = unknown | clear_to(F64)
+
 // Returns whether nothing is known in this direction. It may be negative, or over a full turn.
 export fn Sweep.is_blind(self, angle: Int) -> Bool {
   claim result == covers(@blind, angle)
 
   is_in_sectors(@blind, angle)
+}
+
+// Returns the distance to the nearest point that's at most `spread` to either side of `direction`.
+// It's unknown if there's no such point, or if any direction in that range is blind. Both numbers
+// are in hundredths of a degree, as the points' angles are, and may have any value.
+export fn Sweep.clearance(self, direction: Int, spread: Int) -> Clearance {
+  center = direction.floor_mod(full_turn)
+  if @blind.any(sector => sector.is_near(center, spread)) { return :unknown }
+
+  var nearest: F64? = none
+  for point in @points {
+    is_nearer = if nearest is some(distance) { point.distance < distance } else { true }
+    if is_nearer and separation(point.angle, center) <= spread { nearest = point.distance }
+  }
+
+  :clear_to(nearest else return :unknown)
 }
 
 pub fn Sweep.of(

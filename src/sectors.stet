@@ -16,6 +16,21 @@ pub fn is_in_sectors(sectors: [Sector], angle: Int) -> Bool {
   sectors.any(sector => sector.first <= wrapped <= sector.last)
 }
 
+// Returns how far apart two angles are, the shorter way round.
+pub fn separation(a: Angle, b: Angle) -> Int {
+  difference = (a - b).abs()
+  min(difference, full_turn - difference)
+}
+
+// Returns whether any of the sector is at most `spread` from `center`.
+pub fn Sector.is_near(self, center: Angle, spread: Int) -> Bool {
+  claim result == any angle in @first..=@last { is_in_range(angle, center, spread) }
+
+  if @last < @first { return false }
+  if @first <= center <= @last { return spread >= 0 }
+  min(separation(@first, center), separation(@last, center)) <= spread
+}
+
 // Adds the bearings from `first` to `last`. There are none if `last` is the lower.
 pub fn add_arc(edit sectors: List<Sector>, first: Bearing, last: Bearing) {
   claim every bearing in first..=last { covers(sectors, bearing) }
@@ -57,4 +72,10 @@ pub fn merged(sectors: [Sector]) -> List<Sector> {
 
 pub spec fn covers(sectors: [Sector], bearing: Int) -> Bool {
   any sector in sectors { sector.first <= bearing.floor_mod(full_turn) <= sector.last }
+}
+
+// Turning from `direction` by at most `spread`, one way or the other, reaches `angle`.
+pub spec fn is_in_range(angle: Int, direction: Int, spread: Int) -> Bool {
+  (angle - direction).floor_mod(full_turn) <= spread
+    or (direction - angle).floor_mod(full_turn) <= spread
 }

@@ -1,0 +1,126 @@
+// Asks a sweep how far the way is clear. The sweep is 25 packets, with a reading every 0.9 degrees.
+
+import ../sweeps { Builder }
+import ../src/correction { Clearance, Sweep }
+import ../src/settings { Settings }
+import ../src/wire { Fields }
+
+const lowest = Int.min_value()
+const highest = Int.max_value()
+
+table room(angle: Int) -> u16 {
+  900    => 800
+  18_000 => 500
+  35_550 => 1200
+  else   => 2000
+}
+
+// How many ticks each wheel rolls between samples, or none if no samples are pushed.
+type Wheels = (i8, i8)?
+
+const parked: Wheels = (0, 0)
+const forward: Wheels = (10, 10)
+
+fn scan(wheels: Wheels, distance_at: fn(Int) -> u16, lost_packet: Int? = none) -> Sweep {
+  var builder = Builder(Settings(1.0, 200.0))
+  for n in 0..25 {
+    var distances = [u16(0); 16]
+    for i in 0..16 { distances[i] = distance_at(1440 * n + 90 * i) }
+
+    (first_angle, last_angle) = (u16(1440 * n), u16(1440 * n + 1350))
+    fields = Fields { time: u64(4000 * n), interval: 250, first_angle, last_angle, distances }
+    if lost_packet != n { builder.push_bytes(fields.bytes()) }
+  }
+
+  if wheels is some((left, right)) {
+    for n in 0..=10 {
+      builder.push_wheels(10_000 * n, i32(n * left), i32(n * right))
+    }
+  }
+
+  builder.flush()
+  [sweep] = builder.take_sweeps() else panic("there's one sweep")
+  expect (sweep.correction == :corrected) == (wheels is not none)
+  sweep
+}
+
+// A parked robot's sweep has the same answers as an uncorrected one.
+fn still_wheels() -> Wheels { each(parked, none) }
+
+// The answer, to the nearest 0.01 mm.
+fn ask(sweep: Sweep, direction: Int, spread: Int) -> Clearance {
+  :clear_to(distance) = sweep.clearance(direction, spread) else return :unknown
+  :clear_to((distance * 100.0).round() / 100.0)
+}
+
+test "the edges of a range count" {
+  sweep = scan(still_wheels(), room)
+  expect ask(sweep, 0, 900) == :clear_to(800.0)
+  expect ask(sweep, 0, 899) == :clear_to(1200.0)
+}
+
+test "a range can cross zero, and its direction can be on any turn" {
+  sweep = scan(still_wheels(), room)
+  expect ask(sweep, 0, 450) == :clear_to(1200.0)
+  expect ask(sweep, 0, 449) == :clear_to(2000.0)
+  expect ask(sweep, each(35_900, -100, 71_900), 1000) == :clear_to(800.0)
+}
+
+test "a narrow range is unknown unless it has a point" {
+  sweep = scan(still_wheels(), room)
+  expect ask(sweep, 900, 0) == :clear_to(800.0)
+  expect ask(sweep, 945, 45) == :clear_to(800.0)
+  expect ask(sweep, 945, 44) == :unknown
+  expect ask(sweep, 900, -1) == :unknown
+}
+
+test "a spread of half a turn is the whole circle" {
+  sweep = scan(still_wheels(), room)
+  expect ask(sweep, 0, 17_999) == :clear_to(800.0)
+  expect ask(sweep, 0, 18_000) == :clear_to(500.0)
+}
+
+test "the largest numbers are answered" {
+  sweep = scan(still_wheels(), room)
+  expect ask(sweep, each(0, lowest), highest) == :clear_to(500.0)
+  expect ask(sweep, each(highest, lowest), 100) == :clear_to(2000.0)
+  expect ask(sweep, 0, lowest) == :unknown
+}
+
+test "a corrected sweep answers from its final position" {
+  sweep = scan(forward, room)
+  expect sweep.points[10].angle == 1024
+  expect ask(sweep, 0, 1000) == :clear_to(1199.0)
+  expect ask(sweep, 0, 1024) == :clear_to(704.11)
+  expect ask(sweep, 0, 449) == :clear_to(1900.25)
+  expect ask(sweep, 18_000, 100) == :clear_to(549.75)
+}
+
+// A black post at this angle swallows the beam.
+fn scan_with_post(wheels: Wheels, post: Int) -> Sweep {
+  scan(wheels, angle => if angle == post { 0 } else { room(angle) })
+}
+
+test "a missing echo makes a range unknown, though there are points on both sides of it" {
+  sweep = scan_with_post(each(parked, forward, none), each(0, 450, 35_910))
+  expect ask(sweep, 0, each(1500, 18_000, highest)) == :unknown
+  expect ask(sweep, 18_000, 1500) is :clear_to(_)
+}
+
+test "a range is unknown as soon as it touches a blind sector" {
+  // The sector runs between the readings on either side, from 8910 to 9090.
+  sweep = scan_with_post(still_wheels(), 9000)
+  direction = each(8000, 10_000)
+  expect ask(sweep, direction, 909) == :clear_to(2000.0)
+  expect ask(sweep, direction, 910) == :unknown
+}
+
+test "a lost packet makes a range unknown, though the rest of it has points" {
+  // It had the reading of 800 mm.
+  expect ask(scan(still_wheels(), room, lost_packet: 0), 0, 1500) == :unknown
+}
+
+test "a range is unknown if the robot turned so that no beam went there" {
+  expect ask(scan((2, -2), room), 0, 1500) == :unknown
+  expect ask(scan((-2, 2), room), 0, 1500) is :clear_to(_)
+}
