@@ -1,5 +1,6 @@
 // Asks a sweep how far the way is clear. The sweep is 25 packets, with a reading every 0.9 degrees.
 
+import random
 import ../sweeps { Builder }
 import ../src/correction { Clearance, Sweep }
 import ../src/settings { Settings }
@@ -123,4 +124,48 @@ test "a lost packet makes a range unknown, though the rest of it has points" {
 test "a range is unknown if the robot turned so that no beam went there" {
   expect ask(scan((2, -2), room), 0, 1500) == :unknown
   expect ask(scan((-2, 2), room), 0, 1500) is :clear_to(_)
+}
+
+// Walks through the range one direction at a time, with no arithmetic on how far apart angles are.
+fn slow_clearance(sweep: Sweep, direction: Int, spread: Int) -> Clearance {
+  if spread < 0 { return :unknown }
+
+  var is_in_range = List.filled(36_000, false)
+  var left = direction.floor_mod(36_000), right = direction.floor_mod(36_000)
+  for _ in 0..=min(spread, 18_000) {
+    if sweep.is_blind(left) or sweep.is_blind(right) { return :unknown }
+    is_in_range[left] = true
+    is_in_range[right] = true
+    left = if left == 35_999 { 0 } else { left + 1 }
+    right = if right == 0 { 35_999 } else { right - 1 }
+  }
+
+  distances = sweep.points.filter(point => is_in_range[point.angle]).map(point => point.distance)
+  :clear_to(distances.min_by(distance => distance) else return :unknown)
+}
+
+type Roll = i8 where -20 <= it <= 20
+type Shot = Int where 0 <= it < 400
+type Packet = Int where 0 <= it < 25
+type Spread = Int where -1 <= it <= 18_000
+
+test "any question gets the slow model's answer" (
+  wheels: (Roll, Roll)?,
+  missing: Shot?,
+  lost_packet: Packet?,
+  seed: u64,
+  direction: Int,
+  spread: Spread,
+  any_spread: Int,
+) {
+  var rng = random.new(seed)
+  sweep = scan(
+    wheels.map(((left, right)) => (i8(left), i8(right))),
+    angle => if missing == angle / 90 { 0 } else { u16(1 + rng.below(65_534)) },
+    lost_packet,
+  )
+
+  for asked in [spread, spread / 100, any_spread] {
+    expect sweep.clearance(direction, asked) == slow_clearance(sweep, direction, asked)
+  }
 }
