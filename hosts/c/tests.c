@@ -54,7 +54,11 @@ static void check_sweep(const sweeps_Sweep *sweep, Totals *totals) {
     Pose sensor = robot_sensor_at(&robot, sweep->end_time);
     double dx = robot.post_x - sensor.x, dy = robot.post_y - sensor.y;
     bool is_out_of_reach = hypot(dx, dy) > robot.build.min_range + POST_RADIUS;
-    if (is_out_of_reach) EXPECT(sweeps_Sweep_is_blind(sweep, llround((atan2(dy, dx) - sensor.heading) * 18000 / M_PI)));
+    int64_t direction = llround((atan2(dy, dx) - sensor.heading) * 18000 / M_PI);
+    if (is_out_of_reach) {
+      EXPECT(sweeps_Sweep_is_blind(sweep, direction));
+      EXPECT(sweeps_Sweep_clearance(sweep, direction, 1500).kind == sweeps_Clearance_unknown);
+    }
   }
 }
 
@@ -185,6 +189,38 @@ static void a_bad_setting_is_refused(void) {
   EXPECT(sweeps_TRY(NULL, sweeps_Builder_new(&settings, &builder)) != sweeps_RETURNED);
 }
 
+static bool is_clear_to(sweeps_Clearance clearance, double distance) {
+  return clearance.kind == sweeps_Clearance_clear_to && clearance.clear_to == distance;
+}
+
+static void any_direction_and_spread_are_answered(void) {
+  sweeps_Settings settings = sweeps_Settings_new(1, 200);
+  sweeps_Builder builder;
+  sweeps_Builder_new(&settings, &builder);
+  for (int n = 0; n < 25; n++) {
+    uint16_t distances[sweeps_readings_per_packet];
+    for (int i = 0; i < sweeps_readings_per_packet; i++) distances[i] = 1440 * n + 90 * i == 18000 ? 500 : 2000;
+    uint8_t packet[sweeps_packet_size];
+    write_packet(packet, 4000 * n, 250, 1440 * n, 1440 * n + 1350, distances);
+    sweeps_Builder_push_bytes(&builder, (sweeps_Bytes){packet, sizeof packet});
+  }
+  sweeps_Builder_flush(&builder);
+  sweeps_SweepList ready = sweeps_Builder_take_sweeps(&builder);
+  EXPECT(ready.size == 1);
+
+  const int64_t directions[] = {INT64_MIN, -1, 0, INT64_MAX};
+  for (size_t i = 0; i < sizeof directions / sizeof *directions; i++) {
+    EXPECT(is_clear_to(sweeps_Sweep_clearance(ready.data, directions[i], INT64_MAX), 500));
+    EXPECT(is_clear_to(sweeps_Sweep_clearance(ready.data, directions[i], 100), 2000));
+    EXPECT(sweeps_Sweep_clearance(ready.data, directions[i], INT64_MIN).kind == sweeps_Clearance_unknown);
+  }
+
+  // An answer that was never filled in means stop.
+  EXPECT((sweeps_Clearance){0}.kind == sweeps_Clearance_unknown);
+  sweeps_drop_SweepList(&ready);
+  sweeps_drop_Builder(&builder);
+}
+
 static void an_hour_of_circling_loses_nothing(void) {
   build_robot(800, 1.5);
   Totals totals = drive(3600, 0, (Faults){0});
@@ -247,6 +283,7 @@ int main(void) {
   without_wheel_data_walls_are_bent_and_labeled_so();
   correction_resumes_after_the_wheels_fall_silent();
   a_bad_setting_is_refused();
+  any_direction_and_spread_are_answered();
   an_hour_of_circling_loses_nothing();
   an_hour_of_drift_is_followed_in_steady_memory(100);
   an_hour_of_drift_is_followed_in_steady_memory(-100);
