@@ -2,7 +2,7 @@
 A library for a robot's C control program. You push in the bytes from a spinning laser sensor, and
 timed wheel positions. You get back a sweep for each revolution, with every point moved to where it
 would appear from the sweep's final position, and the blind sectors marked. So straight walls stay
-straight while the robot turns.
+straight while the robot turns. You can ask a sweep how far the way is clear in any direction.
 
 ## Build it and run the demo
 ```sh
@@ -11,19 +11,20 @@ cc -O2 -iquote out hosts/c/demo.c hosts/c/robot.c out/libsweeps.a -pthread -lm -
 out/demo out/sweep.svg
 ```
 A simulated robot drives a tight curve past a black post. Its sensor has its own clock, whose offset
-takes half a second to confirm, and it loses its wheel data near the end. The SVG shows the first
-corrected sweep before and after correction.
+takes half a second to confirm, and it loses its wheel data near the end. Each line says how far
+it's clear within 15° of straight ahead. The SVG shows the first corrected sweep before and after
+correction.
 ```
-   ? ms  clock unknown  503 points  walls off by 633 mm  blind: 115.7-120.0
-   ? ms  clock unknown  503 points  walls off by 652 mm  blind: 105.8-109.3
-   ? ms  clock unknown  502 points  walls off by 684 mm  blind: 95.1-99.3
-   ? ms  clock unknown  502 points  walls off by 494 mm  blind: 84.4-88.7
- 507 ms  corrected      502 points  walls off by   1 mm  blind: 62.2-82.8
- 608 ms  corrected      502 points  walls off by   1 mm  blind: 50.3-69.1
- 710 ms  corrected      501 points  walls off by   1 mm  blind: 38.5-55.5
- 811 ms  uncorrected    501 points  walls off by 515 mm  blind: 38.8-43.8
- 913 ms  uncorrected    501 points  walls off by 502 mm  blind: 26.7-31.7
-1011 ms  uncorrected    486 points  walls off by 503 mm  blind: 0.0-0.4 13.2-18.2 349.1-360.0
+   ? ms  clock unknown  503 points  walls off by 633 mm  ahead: 2845 mm  blind: 115.7-120.0
+   ? ms  clock unknown  503 points  walls off by 652 mm  ahead: 2856 mm  blind: 105.8-109.3
+   ? ms  clock unknown  502 points  walls off by 684 mm  ahead: 2698 mm  blind: 95.1-99.3
+   ? ms  clock unknown  502 points  walls off by 494 mm  ahead: 2101 mm  blind: 84.4-88.7
+ 507 ms  corrected      502 points  walls off by   1 mm  ahead: 1702 mm  blind: 62.2-82.8
+ 608 ms  corrected      502 points  walls off by   1 mm  ahead: 1616 mm  blind: 50.3-69.1
+ 710 ms  corrected      501 points  walls off by   1 mm  ahead: 1537 mm  blind: 38.5-55.5
+ 811 ms  uncorrected    501 points  walls off by 515 mm  ahead: 1498 mm  blind: 38.8-43.8
+ 913 ms  uncorrected    501 points  walls off by 502 mm  ahead: 1567 mm  blind: 26.7-31.7
+1011 ms  uncorrected    486 points  walls off by 503 mm  ahead: unknown  blind: 0.0-0.4 13.2-18.2 349.1-360.0
 ```
 
 ## Use it
@@ -31,10 +32,14 @@ corrected sweep before and after correction.
 #include <stdio.h>
 #include "sweeps.h"
 
+void drive(double room_in_mm);  // These two are yours.
+void stop(void);
+
+static sweeps_Settings settings;
 static sweeps_Builder builder;
 
 void start(void) {
-  sweeps_Settings settings = sweeps_Settings_new(0.05, 250);  // mm per tick, mm between the wheels
+  settings = sweeps_Settings_new(0.05, 250);  // mm per tick, mm between the wheels
   settings.sensor_forward = 80;
   settings.sensor_has_own_clock = true;
   settings.fixed_delay = 1000;  // No packet arrives sooner than this after its last reading.
@@ -60,15 +65,25 @@ void each_loop(void) {
     if (sweep->correction.kind != sweeps_Correction_corrected) puts("may be smeared");
     if (sweep->clock_offset.is_some)
       printf("ended at %lld\n", (long long)(sweep->end_time + sweep->clock_offset.value));
-    if (sweeps_Sweep_is_blind(sweep, 0)) puts("can't see ahead");
     for (size_t p = 0; p < sweep->points.size; p++)
       printf("%.0f %.0f\n", sweep->points.data[p].x, sweep->points.data[p].y);
+
+    // Look 15 degrees to either side of straight ahead.
+    sweeps_Clearance ahead = sweeps_Sweep_clearance(sweep, -settings.sensor_heading, 1500);
+    if (ahead.kind == sweeps_Clearance_clear_to && ahead.clear_to > 400) drive(ahead.clear_to);
+    else stop();
   }
   sweeps_drop_SweepList(&ready);
 }
 ```
 - **Units** are millimeters, microseconds, and hundredths of a degree counterclockwise. x is toward
   the sensor's zero mark, and y is to its left.
+- **`sweeps_Sweep_clearance` takes a direction and a spread,** which may be any numbers. The range is
+  every direction that's at most the spread to either side, edges included. The answer is `clear_to`,
+  with the distance from the sensor to the range's nearest point, or `unknown` if the range has no
+  point **or any blind direction**. Test `kind` first, since an unknown answer holds no distance. Straight
+  ahead is `-sensor_heading`, and behind is 18000 more. An uncorrected sweep answers from its points as
+  they are. A quiet sensor gives no sweeps to ask, so also stop if none has come for a while.
 - **If the sensor has its own clock,** say so, and push its bytes with their arrival times. Each sweep
   then gets an offset to your clock, from the packets that were least late. Until that's confirmed,
   which takes half a window, sweeps are uncorrected with the reason `clock_unknown`. So is one with a
@@ -110,6 +125,9 @@ the sensor's own clock it takes about a sixth longer, or four times as long with
 ## Limits
 - The robot has a left and a right driven wheel, on a flat floor, with no slip.
 - Set `min_range` to the robot's radius. A black obstacle that's nearer than that can look open.
+- A robot that turns against its sensor's spin leaves directions by the zero mark with no beam. From
+  about `max_angle_gap` in a sweep they're blind, so a range across the mark is unknown. To drive through
+  such turns, mount the sensor with its mark to one side, and set `sensor_heading`.
 - An angle that steps back across zero gives an extra short sweep that's almost all blind. No reading
   is lost.
 - **A delay beyond `fixed_delay` that every packet shares can't be detected.** Readings then count as

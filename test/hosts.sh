@@ -15,4 +15,7 @@ dist/demo dist/demo.svg > dist/demo.txt
 test "$(grep -c ' clock unknown ' dist/demo.txt)" = 4
 test "$(grep -c ' corrected .* off by   [0-2] mm' dist/demo.txt)" = 3
 test "$(grep -c ' uncorrected ' dist/demo.txt)" = 3
+test "$(grep -c ' ahead: [0-9]* mm ' dist/demo.txt)" = 9
+grep -q '^ 507 ms .* ahead: 1702 mm ' dist/demo.txt
+grep -q '^1011 ms .* ahead: unknown ' dist/demo.txt
 grep -q '</svg>' dist/demo.svg

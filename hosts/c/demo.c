@@ -18,12 +18,20 @@ static const char *label(const sweeps_Sweep *sweep) {
   return sweep->correction.uncorrected == sweeps_Uncovered_clock_unknown ? "clock unknown" : "uncorrected";
 }
 
+// Angles are measured from the sensor's zero mark, which needn't point straight ahead.
+static void print_way_ahead(const sweeps_Sweep *sweep) {
+  sweeps_Clearance ahead = sweeps_Sweep_clearance(sweep, -robot.build.sensor_heading, 1500);
+  if (ahead.kind == sweeps_Clearance_clear_to) printf("  ahead: %4.0f mm", ahead.clear_to);
+  else printf("  ahead: unknown");
+}
+
 // The time is when the sweep ended, on the control program's clock.
 static void print_sweep(const sweeps_Sweep *sweep) {
   if (sweep->clock_offset.is_some) printf("%4.0f ms", (sweep->end_time + sweep->clock_offset.value) / 1e3);
   else printf("   ? ms");
-  printf("  %-13s  %3zu points  walls off by %3.0f mm  blind:", label(sweep), sweep->points.size,
-         robot_wall_error(&robot, sweep));
+  printf("  %-13s  %3zu points  walls off by %3.0f mm", label(sweep), sweep->points.size, robot_wall_error(&robot, sweep));
+  print_way_ahead(sweep);
+  printf("  blind:");
   for (size_t i = 0; i < sweep->blind.size; i++) {
     printf(" %.1f-%.1f", sweep->blind.data[i].first / 100.0, sweep->blind.data[i].last / 100.0);
   }
