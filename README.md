@@ -201,6 +201,12 @@ stream's time is then the arrival time, and a reading counts as taken at its own
   same wheel samples give for that reading's time. The proof stops at the formulas in
   src/placement.stet and src/motion.stet. That they're the right geometry is only tested.
 
+**How far the way is clear**
+- A distance is that of a point in the range, and no point in the range is nearer.
+- The answer is unknown exactly when the range has no point, or has a blind direction. So it's unknown
+  wherever a missing echo is blind, as above.
+- No direction or spread makes the call panic. It can't change the sweep, which it only borrows to read.
+
 No index is out of range and no integer overflows, short of counting 2^56 packets or bytes.
 
 ## What's only tested

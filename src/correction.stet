@@ -56,11 +56,37 @@ export fn Sweep.is_blind(self, angle: Int) -> Bool {
 // It's unknown if there's no such point, or if any direction in that range is blind. Both numbers
 // are in hundredths of a degree, as the points' angles are, and may have any value.
 export fn Sweep.clearance(self, direction: Int, spread: Int) -> Clearance {
+  claim never panics
+
+  // The distance is a point's own, and no point in the range is nearer.
+  claim if result is :clear_to(distance) { is_nearest(distance, @points, direction, spread) }
+
+  // It's only unknown with cause, and is never clear through a blind direction.
+  claim (result is :unknown)
+    == (not has_point_in(@points, direction, spread) or any angle in 0..full_turn {
+      is_in_range(angle, direction, spread) and covers(@blind, angle)
+    })
+
+  // The robot is never sent along a beam that something swallowed. For a corrected sweep, that
+  // follows from the claim above and `is_seen_from`.
+  claim if @correction is :uncorrected(_) and hides_missing_echoes(self) {
+    every reading in @readings {
+      if reading.distance is none and is_in_range(reading.angle, direction, spread) {
+        result is :unknown
+      }
+    }
+  }
+
   center = direction.floor_mod(full_turn)
   if @blind.any(sector => sector.is_near(center, spread)) { return :unknown }
 
   var nearest: F64? = none
-  for point in @points {
+  for at, point in @points {
+    invariant match nearest {
+      some(distance) => is_nearest(distance, @points[..at], direction, spread)
+      none => not has_point_in(@points[..at], direction, spread)
+    }
+
     is_nearer = if nearest is some(distance) { point.distance < distance } else { true }
     if is_nearer and separation(point.angle, center) <= spread { nearest = point.distance }
   }
@@ -240,6 +266,19 @@ fn moved_ray(reading: Reading, pose: Pose, min_range: F64) -> Ray {
 fn to_bearing(radians: F64) -> RayBearing {
   (radians.to_degrees() * 100.0).round().to_int(-(1 << 60), 1 << 60)
     else panic("the settings' ranges limit how far a robot can turn in one sweep")
+}
+
+spec fn has_point_in(points: [Point], direction: Int, spread: Int) -> Bool {
+  any point in points { is_in_range(point.angle, direction, spread) }
+}
+
+spec fn is_nearest(distance: F64, points: [Point], direction: Int, spread: Int) -> Bool {
+  (any point in points {
+    is_in_range(point.angle, direction, spread) and identical(point.distance, distance)
+  })
+    and not any point in points {
+      is_in_range(point.angle, direction, spread) and point.distance < distance
+    }
 }
 
 // A missing echo isn't passed off as open space.
