@@ -121,6 +121,7 @@ A setting that's a time can be up to a minute.
 
 An hour of data at 5,000 readings a second took the library under 5 seconds on a server, in 2 MB. With
 the sensor's own clock it takes about a sixth longer, or four times as long with a window of a minute.
+Asking a sweep of 500 points how far the way is clear takes about 2 microseconds.
 
 ## Limits
 - The robot has a left and a right driven wheel, on a flat floor, with no slip.
