@@ -158,27 +158,31 @@ A packet is 52 bytes, and its numbers are little-endian. hosts/c/robot.c writes 
 | 48 | 4 | The CRC-32 (as in zlib) of the 48 bytes before it |
 
 ## What's proved
+These rules are about the data that you push. They can't show that its times and counts are true, so the
+limits above still apply. They hold with either clock. If the sensor has its own, "the sensor's stream" is
+timed by its arrival times, and a reading counts as taken at its own time plus the offset.
+
 **Packets and readings**
 - A packet is accepted exactly when it fits that table, and each reading gets the time, angle and
   distance that the table gives it. The same packets are found however the bytes are split.
-- A good packet is found whatever damage is around it, unless bytes that begin earlier and run into
-  it happen to pass for a packet, with four of its bytes as their checksum.
+- A good packet is found whatever damage is around it, unless the bytes before it and a part of it
+  happen to make a valid packet, checksum and all.
 - Every reading of those packets is handed over in exactly one sweep, unchanged and in order, or is
-  still held. After a flush, all that are held are ready to take.
-- No sweep lasts longer than `max_sweep_time`. The oldest finished revolution waits for the wheels
-  only if it has an offset, and only until the sensor's stream has gone more than `max_lag` past its end.
+  still held, whatever the arrival times are. After a flush, all that are held are ready to take.
+- A sweep's first and last readings are at most `max_sweep_time` apart.
+- The oldest finished revolution waits for the wheels only if it has an offset, and only until the
+  sensor's stream has gone more than `max_lag` past its end.
 
-If the sensor has its own clock, all of this holds whatever the arrival times are. Here and below, its
-stream's time is then the arrival time, and a reading counts as taken at its own time plus the offset.
+None of this says that a sweep is recent. If the sensor goes quiet, its last sweep can come out much later.
 
 **Offsets**
 - A sweep is labeled corrected only if it has an offset. With a shared clock that's always 0.
-- Otherwise a sweep has an offset only if each of its readings came with an arrival time, and the
-  offset puts none of them later than its packet's arrival, less the fixed delay.
-- That offset is some packet's lead, which is its arrival time less the fixed delay and its last
-  reading's time. Two packets whose leads are at most the tolerance above it have their last readings at
-  least half a window apart. Your clock didn't go back between those packets and the sweep. That they're
-  the packets that count for the sweep is only tested.
+- If the sensor has its own clock, a sweep has an offset only if each of its readings came with an
+  arrival time. The offset puts none of them later than its packet's arrival, less the fixed delay.
+- That offset is the one that makes some packet exactly on time. It's confirmed by two packets, read at
+  least half a window apart, that it makes neither early nor more than `clock_tolerance` late.
+- Your clock didn't go back between those packets and the sweep. That they're recent, and from after the
+  sensor's last restart, is only tested.
 - An arrival time is reported exactly when it's out of range and the sensor has its own clock.
 
 **Labels**
@@ -187,8 +191,8 @@ stream's time is then the arrival time, and a reading counts as taken at its own
   them neither count changes by more than `max_wheel_speed` allows, plus a tick.
 - Neither stream's time went back between those samples and the sweep's readings, in the order that
   they were pushed.
-- Once a stream's time has gone back, nothing that the other sends is used in a correction, or is
-  corrected, until the first has run on by more than `max_lag`.
+- Once one stream's time has gone back, what the other sends has no part in a corrected sweep, until
+  the first has run on by more than `max_lag`.
 - A wheel sample is refused exactly when its time is out of range or the same as the last one.
 
 **Points and blind sectors**
@@ -197,16 +201,19 @@ stream's time is then the arrival time, and a reading counts as taken at its own
 - In any sweep, a direction is blind unless there's a point within `max_angle_gap` of it.
 - In an uncorrected sweep, each point has its reading's own distance and angle, and each missing
   echo's angle is blind.
-- In a corrected sweep, each point is its own reading's echo, and each missing echo's beam is blind
-  wherever it's at least `min_range` from the final position. Both are placed from the pose that those
-  same wheel samples give for that reading's time. The proof stops at the formulas in
+- In a corrected sweep, each reading is placed from where the wheel samples put the sensor at its time.
+  An echo gives a point there. A missing echo's beam is blind wherever it's at least `min_range` from the
+  sensor's final position. It's proved that the code follows the formulas for this, which are in
   src/placement.stet and src/motion.stet. That they're the right geometry is only tested.
 
 **How far the way is clear**
 - A distance is that of a point in the range, and no point in the range is nearer.
-- The answer is unknown exactly when the range has no point, or has a blind direction. So it's unknown
-  wherever a missing echo is blind, as above.
-- No direction or spread makes the call panic. It can't change the sweep, which it only borrows to read.
+- The answer is unknown exactly when the range has no point, or has a blind direction.
+- No direction or spread can crash the call, and asking doesn't change the sweep.
+
+These are about the sweep's points and blind sectors, and don't prove that the way is empty. Something thin
+can stand between two beams. In a corrected sweep, a black obstacle that's nearer to the sensor than
+`min_range` can be in a range that's called clear.
 
 No index is out of range and no integer overflows, short of counting 2^56 packets or bytes.
 
@@ -218,8 +225,8 @@ No index is out of range and no integer overflows, short of counting 2^56 packet
 - That the wait after a restart is enough to keep the two clocks apart, and that correction then
   resumes. tests/restarts.tests generates lags, silences and several restarts in a row. Some restarts
   can't be seen at all, as the limits above say.
-- Which packets count for a sweep, also after the sensor restarts, that the offset is their smallest
-  lead, and that a sweep does get its offset when they confirm it. tests/offsets.tests compares each
+- Which packets count for a sweep, also after the sensor restarts, that the offset comes from the least
+  late of them, and that a sweep does get its offset when they confirm it. tests/offsets.tests compares each
   offset with a slow model, and hosts/c/tests.c follows a drifting clock for an hour in steady memory.
 - That with a shared clock, arrival times and their settings change no answer (tests/offsets.tests).
 - Where one revolution ends and the next begins.
