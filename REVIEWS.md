@@ -65,3 +65,67 @@ The late sweep itself is wanted: NOTES.md has it, and so did case 5 of the ticke
 
 The gap for lost readings looks harmless. What it missed was within 88 mm of the path that the sensor had just
 taken.
+
+## 2027-01-07, second review, at ab2e900
+Two bugs. One is a second way into the bug above, which is still there. The other is minor, and errs toward
+stopping. No reading was lost, and no missing echo was called open.
+
+### What was tried
+Again it was all from C, against a release build, and none of it is committed.
+- Clearances against the true scene, and not the sweep's own points: 720,000 questions, from robots driving
+  among white and black posts that hide one another. No post within 2 m and beyond `min_range` was missed.
+- Blindness without cause, in an empty room, at every 5 mm/s up to 3 m/s either way, with four mounts.
+- A motor that spins up and wanders, with runs of lost packets, on a robot that starts, stops and swerves.
+  In 106,000 sweeps, no revolution was split or mixed with another. Also a motor that jams.
+- Coarse encoders, sparse wheel samples, clocks that drift by up to 1%, and a port that's polled slowly.
+- The README's example steering a simulated robot toward a wall.
+- Five builders at once, handed between threads, with other floating-point modes and a byte at a time. Their
+  sweeps were identical. Damaged packets full of A5 5A gave the right counts of good packets and skipped bytes.
+- The demo, which prints what the README shows.
+
+### Bug 1: the README's example drives off again after the sensor's motor has jammed
+**Input.** That of the first review's bug, with its timeout of 300 ms, and `sensor_heading` 27000. But the
+sensor never goes quiet. From packet 488 on, its head is stuck, so each packet's first and last angles are both
+18,630. Times, arrivals and distances go on as before.
+
+**The right answer.** The robot stays stopped, since no beam has gone ahead since 1.93 s, and none will again.
+
+**What happened.** The timeout stops the robot at 2.205 s. At 2.905 s the example calls `drive(2000)`, and the
+robot drives blind until the next timeout. It happens for 1, 6, 12 and 18 of the 25 packets at which the head
+can jam, with a `sensor_heading` of 0, 9000, 18000 and 27000.
+
+Try any fix for the first review's bug on this too. Here bytes keep arriving, and the sweep is labeled corrected
+and **ended only 5 ms earlier**, though its readings of the way ahead are a second old.
+
+### Bug 2: at certain speeds, a quarter of the circle is blind without cause
+**Input.** Case 6 of the ticket on clearances, with every distance 2,000, and both counts falling by 27 at each
+sample.
+
+**The right answer.** Nothing is blind, and 0 ± 1,500 is a distance, as with 26 or 28. All 400 echoes came back,
+the beams are 0.9° apart, and neighboring points are under 1° apart. The README asks only that `max_angle_gap`
+be over twice the step, and says that "nothing is blind without cause".
+
+**What happened.** 642 to 9,360 is blind, and both 0 ± 1,500 and 9,000 ± 1,500 are unknown.
+
+It happens at gentler speeds too. Take a sensor with a reading every 1° and 500 microseconds, `min_range` 100,
+`sensor_forward` 80 and `sensor_heading` 27000, driving straight in an empty room. At 560 or 565 mm/s, about 90°
+is blind and behind is unknown, in 11 sweeps of 11. At 555 or 570 it's in none. The bands of speed are narrow, and
+the blind sector never reached the way that the robot was going.
+
+### More gaps for the owner to decide
+1. **With coarse encoders, correction bends straight walls,** and the README's limits don't say how fine a tick
+   has to be. Its figure of 3 mm is for ticks of 0.05 mm. Take 20-slot discs on 65 mm wheels (10.2 mm a tick,
+   130 mm apart), sampled every 10 ms, driving straight at 300 mm/s in a room of 6 by 4 m. All 1,000 sweeps were
+   labeled corrected, with walls up to 263 mm off. As reported, they were at most 32 mm off, and 917 sweeps were
+   made worse. With the tickets' 1 mm and 200 mm, walls were up to 18 mm off. Sparse samples cost less: up to
+   64 mm with one every 100 ms, on a robot that swerves.
+2. **If the wheels' port dies, the example drives on distances that are `max_lag` old,** since every sweep first
+   waits for wheel data. They keep coming every 100 ms. At 1 m/s, the room was overstated by up to 253 mm, and a
+   robot with instant brakes stopped with its sensor 52 to 147 mm from the wall, in place of 300 to 395. With a
+   `sensor_heading` of 27000 it could hit the wall. The ticket does ask that uncorrected sweeps answer.
+3. **Enough drift means that no sweep is ever corrected,** though the README says that confirming takes half a
+   window. With the defaults, a sensor's clock that's 0.5% fast or slow gave "clock unknown" for all of about 2,400
+   sweeps, and 0.3% was fine. With a window of a minute, so did the README's own 100 parts in a million. It
+   follows the ticket's rule, but nothing warns of it.
+4. **Stray missing echoes stop the robot often,** which bears on the open question in NOTES.md. If 1% of echoes
+   are missing at random, ahead is unknown in a third of sweeps, even when parked. At 5% it's nearly nine in ten.
