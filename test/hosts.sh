@@ -4,11 +4,14 @@ set -e
 
 stet build --lib c sweeps.stet -o dist/c
 
-for program in tests demo; do
-  cc -O2 -Wall -Wextra -Werror -iquote dist/c hosts/c/$program.c hosts/c/robot.c dist/c/libsweeps.a \
-    -pthread -lm -o dist/$program
+sed -n '/^```c$/,/^```$/p' README.md | grep -v '^```' > dist/example.c
+
+for program in tests driving_tests demo; do
+  cc -O2 -Wall -Wextra -Werror -iquote dist -iquote dist/c hosts/c/$program.c hosts/c/robot.c \
+    dist/c/libsweeps.a -pthread -lm -o dist/$program
 done
 
+dist/driving_tests
 dist/tests
 
 dist/demo dist/demo.svg > dist/demo.txt

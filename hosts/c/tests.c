@@ -4,10 +4,8 @@
 #include <stdlib.h>
 #include <string.h>
 
+#include "expect.h"
 #include "robot.h"
-
-#define EXPECT(condition) \
-  ((condition) ? (void)0 : (printf("tests.c:%d: failed: %s\n", __LINE__, #condition), exit(1)))
 
 // Distances are rounded to a millimeter, and a tick of 0.05 mm is up to 1.5 mm at the far corner.
 static const double WALL_TOLERANCE = 3;
@@ -106,8 +104,6 @@ static Totals drive(int seconds, double swerve, Faults faults) {
   sweeps_drop_Builder(&builder);
   return totals;
 }
-
-static double between(double low, double high) { return low + (high - low) * rand() / RAND_MAX; }
 
 static void walls_are_straight_and_the_post_is_blind_for_any_mount_and_motion(void) {
   srand(1);
