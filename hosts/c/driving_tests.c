@@ -16,13 +16,23 @@ typedef struct { int64_t from, to; } Span;  // `to` isn't in it.
 
 static bool is_in(Span span, int64_t time) { return span.from <= time && time < span.to; }
 
-// The sensor's faults go by when a packet's first reading is taken.
+// These are true times. The sensor's faults go by when a packet's first reading is taken.
 typedef struct {
   int64_t end;
   int heading;
   Span sensor_silent, jammed, wheels_silent;
-  int64_t flush_at;  // Zero means never.
+  Span sensor_stalled, wheels_stalled;  // The port holds what it gets until the end of this.
+  Span paused;                          // The sensor is silent, and its clock stands still.
+  Span blocked;                         // Every reading has this distance, which may be 0 for no echo.
+  uint16_t blocked_at;
+  Span stepped_back;  // As this begins, the control program's clock goes back by its length.
+  int64_t flush_at;   // Zero means never.
 } Trial;
+
+// How long a fault has lasted in all, once it has begun.
+static int64_t length_by(Span span, int64_t time) { return time >= span.from ? span.to - span.from : 0; }
+
+static int64_t control_clock(const Trial *trial, int64_t time) { return time - length_by(trial->stepped_back, time); }
 
 // When the robot drove off and stopped, by turns.
 typedef struct { int64_t times[64]; size_t size; } Changes;
@@ -33,18 +43,51 @@ static double room_given;
 void drive(double room_in_mm) { is_driving = true, room_given = room_in_mm; }
 void stop(void) { is_driving = false; }
 
+// This builder is given all that the example's is, to show which sweep is the newest.
+static sweeps_Builder witness;
+
+static struct { bool is_corrected; int64_t true_start; sweeps_Clearance ahead; } newest;
+
 static void send_packet(const Trial *trial, int64_t n, int64_t now) {
   int64_t taken = PACKET * n;
-  if (is_in(trial->sensor_silent, taken)) return;
+  if (is_in(trial->sensor_silent, taken) || is_in(trial->paused, taken)) return;
 
   int first = 1440 * n % sweeps_full_turn, last = first + 1350;
   if (is_in(trial->jammed, taken)) first = last = (1440 * (trial->jammed.from / PACKET) - 90) % sweeps_full_turn;
 
   uint16_t distances[sweeps_readings_per_packet];
-  for (int i = 0; i < sweeps_readings_per_packet; i++) distances[i] = 2000;
+  for (int i = 0; i < sweeps_readings_per_packet; i++) distances[i] = is_in(trial->blocked, taken) ? trial->blocked_at : 2000;
   uint8_t packet[sweeps_packet_size];
-  write_packet(packet, SENSOR_START + taken, 250, first, last, distances);
-  on_sensor_bytes(now, packet, sizeof packet);
+  write_packet(packet, SENSOR_START + taken - length_by(trial->paused, taken), 250, first, last, distances);
+  on_sensor_bytes(control_clock(trial, now), packet, sizeof packet);
+  sweeps_Builder_push_bytes_at(&witness, (sweeps_Bytes){packet, sizeof packet}, control_clock(trial, now));
+}
+
+static void send_wheels(const Trial *trial, int64_t taken) {
+  if (is_in(trial->wheels_silent, taken)) return;
+  on_wheels(control_clock(trial, taken), 0, 0);
+  sweeps_Builder_push_wheels(&witness, control_clock(trial, taken), 0, 0);
+}
+
+// The age here is the true one, whatever the clocks and the sweep's offset say.
+static void check_driving(const Trial *trial, int64_t now) {
+  sweeps_SweepList ready = sweeps_Builder_take_sweeps(&witness);
+  if (ready.size > 0) {
+    const sweeps_Sweep *sweep = &ready.data[ready.size - 1];
+    int64_t start = sweep->start_time - SENSOR_START;
+    newest.is_corrected = sweep->correction.kind == sweeps_Correction_corrected;
+    newest.true_start = start + length_by(trial->paused, start);
+    newest.ahead = sweeps_Sweep_clearance(sweep, -trial->heading, 1500);
+  }
+  sweeps_drop_SweepList(&ready);
+
+  bool is_clear = newest.ahead.kind == sweeps_Clearance_clear_to && newest.ahead.clear_to > 400;
+  bool may_drive = newest.is_corrected && is_clear && now - newest.true_start <= 300000;
+  if (is_driving) EXPECT(may_drive && room_given == newest.ahead.clear_to);
+
+  // Once a clock has misbehaved, the example can't know the true age, so it may stop too soon.
+  bool are_clocks_true = length_by(trial->paused, now) == 0 && length_by(trial->stepped_back, now) == 0;
+  if (may_drive && are_clocks_true) EXPECT(is_driving);
 }
 
 static Changes run(const Trial *trial) {
@@ -52,17 +95,22 @@ static Changes run(const Trial *trial) {
   sweeps_drop_Builder(&builder);
   settings.sensor_heading = trial->heading;
   sweeps_Builder_new(&settings, &builder);
+  sweeps_Builder_new(&settings, &witness);
 
   Changes changes = {0};
-  int64_t n = 0;
+  int64_t n = 0, next_sample = 0;
   for (int64_t now = 0; now <= trial->end; now += LOOP) {
-    if (now % WHEEL_SAMPLE == 0 && !is_in(trial->wheels_silent, now)) on_wheels(now, 0, 0);
-    if (now == ARRIVAL + PACKET * n) send_packet(trial, n++, now);
-    if (trial->flush_at && now == trial->flush_at) sweeps_Builder_flush(&builder);
+    for (; next_sample <= now && !is_in(trial->wheels_stalled, now); next_sample += WHEEL_SAMPLE) send_wheels(trial, next_sample);
+    while (ARRIVAL + PACKET * n <= now && !is_in(trial->sensor_stalled, now)) send_packet(trial, n++, now);
+    if (trial->flush_at && now == trial->flush_at) {
+      sweeps_Builder_flush(&builder);
+      sweeps_Builder_flush(&witness);
+    }
 
     bool was_driving = is_driving;
     each_loop();
-    if (is_driving) EXPECT(fabs(room_given - 2000) < 0.005);
+    check_driving(trial, now);
+    if (is_driving && length_by(trial->blocked, now) == 0) EXPECT(fabs(room_given - 2000) < 0.005);
     if (is_driving != was_driving) {
       EXPECT(changes.size < sizeof changes.times / sizeof *changes.times);
       changes.times[changes.size++] = now;
@@ -129,7 +177,31 @@ static void it_stops_while_both_ports_are_silent(void) {
   EXPECT(are(changes_in(trial), (Changes){{604750, 2100250, 12604750}, 3}));
 }
 
+// Two faults in three are left out. The others begin close together, and most of them are short.
+static Span draw_fault(int64_t longest) {
+  if (rand() % 3) return (Span){0};
+  int64_t from = PACKET * (400 + rand() % 125);
+  return (Span){from, from + PACKET * (1 + (int64_t)(pow(between(0, 1), 3) * (longest / PACKET - 1)))};
+}
+
+static void it_drives_only_on_a_recent_corrected_clear_sweep_whatever_fails(void) {
+  srand(1);
+  for (int i = 0; i < 1000; i++) {
+    Trial trial = {.end = 7000000, .heading = rand() % sweeps_full_turn};
+    Span *faults[] = {&trial.sensor_silent,  &trial.jammed, &trial.wheels_silent, &trial.sensor_stalled,
+                      &trial.wheels_stalled, &trial.paused, &trial.blocked};
+    for (size_t f = 0; f < sizeof faults / sizeof *faults; f++) *faults[f] = draw_fault(3000000);
+    trial.stepped_back = draw_fault(1600000);
+    trial.blocked_at = rand() % 2 ? 399 + rand() % 3 : 0;
+    if (rand() % 3 == 0) trial.flush_at = LOOP * (6400 + rand() % 4000);
+
+    // Every fault is over well before the end, so the robot is driving by then.
+    EXPECT(changes_in(trial).size % 2 == 1);
+  }
+}
+
 int main(void) {
+  it_drives_only_on_a_recent_corrected_clear_sweep_whatever_fails();
   it_drives_from_the_first_corrected_sweep();
   it_stays_stopped_after_the_sensor_has_died();
   it_stays_stopped_after_the_motor_has_jammed();
