@@ -24,6 +24,8 @@
 8. With a shared clock, arrival times and the settings that go with them change no answer.
 9. No point in a range is nearer than the distance that's given for it.
 10. No direction or spread can crash the control program, and asking about a range changes nothing.
+11. The README's example, exactly as it's printed, never drives on a sweep that's uncorrected, or whose
+    first reading is over 300 ms old.
 
 ## Other rules
 - A packet that lost up to four of its last bytes is still good if the next ones happen to be the

@@ -35,8 +35,13 @@ correction.
 void drive(double room_in_mm);  // These two are yours.
 void stop(void);
 
+enum { MAX_AGE = 300000 };  // The robot may drive on a sweep for this long after its first reading.
+
 static sweeps_Settings settings;
 static sweeps_Builder builder;
+static double room_ahead;    // From the newest sweep, or 0 if that can't be driven on.
+static int64_t sweep_began;  // On your clock.
+static int64_t last_loop_time;
 
 void start(void) {
   settings = sweeps_Settings_new(0.05, 250);  // mm per tick, mm between the wheels
@@ -58,24 +63,56 @@ void on_wheels(int64_t micros, int32_t left, int32_t right) {
     fputs("bad wheel time\n", stderr);
 }
 
-void each_loop(void) {
-  sweeps_SweepList ready = sweeps_Builder_take_sweeps(&builder);
-  for (size_t i = 0; i < ready.size; i++) {
-    const sweeps_Sweep *sweep = &ready.data[i];
-    if (sweep->correction.kind != sweeps_Correction_corrected) puts("may be smeared");
-    if (sweep->clock_offset.is_some)
-      printf("ended at %lld\n", (long long)(sweep->end_time + sweep->clock_offset.value));
-    for (size_t p = 0; p < sweep->points.size; p++)
-      printf("%.0f %.0f\n", sweep->points.data[p].x, sweep->points.data[p].y);
+static void look_ahead(const sweeps_Sweep *sweep) {
+  room_ahead = 0;
+  if (sweep->correction.kind != sweeps_Correction_corrected) return;
+  sweep_began = sweep->start_time + sweep->clock_offset.value;  // A corrected sweep has an offset.
 
-    // Look 15 degrees to either side of straight ahead.
-    sweeps_Clearance ahead = sweeps_Sweep_clearance(sweep, -settings.sensor_heading, 1500);
-    if (ahead.kind == sweeps_Clearance_clear_to && ahead.clear_to > 400) drive(ahead.clear_to);
-    else stop();
+  // Look 15 degrees to either side of straight ahead.
+  sweeps_Clearance ahead = sweeps_Sweep_clearance(sweep, -settings.sensor_heading, 1500);
+  if (ahead.kind == sweeps_Clearance_clear_to) room_ahead = ahead.clear_to;
+}
+
+static void print_sweep(const sweeps_Sweep *sweep) {
+  if (sweep->correction.kind != sweeps_Correction_corrected) puts("may be smeared");
+  if (sweep->clock_offset.is_some)
+    printf("ended at %lld\n", (long long)(sweep->end_time + sweep->clock_offset.value));
+  for (size_t p = 0; p < sweep->points.size; p++)
+    printf("%.0f %.0f\n", sweep->points.data[p].x, sweep->points.data[p].y);
+}
+
+// Call this even when nothing has arrived. `micros` is the time now, on the clock that stamps the wheels.
+void each_loop(int64_t micros) {
+  bool has_clock_gone_back = micros < last_loop_time;
+  last_loop_time = micros;
+  if (has_clock_gone_back) sweeps_Builder_flush(&builder);
+
+  sweeps_SweepList ready = sweeps_Builder_take_sweeps(&builder);
+  if (ready.size > 0) look_ahead(&ready.data[ready.size - 1]);
+  if (micros < sweep_began || micros > sweep_began + MAX_AGE) room_ahead = 0;
+
+  if (has_clock_gone_back) {  // There's no telling how old anything from before is, so start afresh.
+    room_ahead = 0;
+    sweeps_drop_Builder(&builder);
+    sweeps_Builder_new(&settings, &builder);
   }
+
+  if (room_ahead > 400) drive(room_ahead);
+  else stop();
+
+  for (size_t i = 0; i < ready.size; i++) print_sweep(&ready.data[i]);
   sweeps_drop_SweepList(&ready);
 }
 ```
+- **The example drives only while its newest sweep is corrected, is clear for over 400 mm ahead, and had
+  its first reading within the last 300 ms.** Otherwise it stops, even if no sweep comes, so you need no
+  timeout. Keep all three tests in your own code. A sweep can come out long after its readings, as when
+  the sensor dies or jams, and an uncorrected one can overstate the room by over a meter in a hard turn.
+- **For a slower sensor, set `MAX_AGE` to three revolutions,** such as 600 ms at 5 a second. Just before
+  the next sweep comes, the newest is two revolutions old, plus the time that a packet and a wheel sample
+  take to be sent and pushed. With any less than that, the robot stops once in each revolution. With more,
+  it drives for longer on old readings. So slow down, or raise the 400 mm, until that's more than the robot
+  covers in `MAX_AGE`, plus its braking distance and how far it sticks out ahead of the sensor.
 - **Units** are millimeters, microseconds, and hundredths of a degree counterclockwise. x is toward
   the sensor's zero mark, and y is to its left.
 - **`sweeps_Sweep_clearance` takes a direction and a spread,** which may be any numbers. The range is
@@ -83,7 +120,7 @@ void each_loop(void) {
   with the distance from the sensor to the range's nearest point, or `unknown` if the range has no
   point **or any blind direction**. Test `kind` first, since an unknown answer holds no distance. Straight
   ahead is `-sensor_heading`, and behind is 18000 more. An uncorrected sweep answers from its points as
-  they are. A quiet sensor gives no sweeps to ask, so also stop if none has come for a while.
+  they are, and an old one as if it were new.
 - **If the sensor has its own clock,** say so, and push its bytes with their arrival times. Each sweep
   then gets an offset to your clock, from the packets that were least late. Until that's confirmed,
   which takes half a window, sweeps are uncorrected with the reason `clock_unknown`. So is one with a
@@ -132,8 +169,8 @@ Asking a sweep of 500 points how far the way is clear takes about 2 microseconds
 - An angle that steps back across zero gives an extra short sweep that's almost all blind. No reading
   is lost.
 - **A delay beyond `fixed_delay` that every packet shares can't be detected.** Readings then count as
-  taken that much too late, and their sweeps are still labeled corrected. A `fixed_delay` that's too
-  long has the opposite effect.
+  taken that much too late, so their sweeps look newer than they are, and are still labeled corrected.
+  A `fixed_delay` that's too long has the opposite effect.
 - **Drift within a window can't be detected.** A sweep has one offset, which may come from a packet
   that's a window old. At 100 parts in a million, that's 0.1 ms with the default window.
 - Stamp arrivals and wheels with a clock that's never stepped forward. A step looks like a stalled
@@ -142,7 +179,8 @@ Asking a sweep of 500 points how far the way is clear takes about 2 microseconds
   `max_sweep_time` plus `max_lag`, sweeps are corrected with the wrong motion.
 - A restart of the wheels' clock can't be seen until a time goes back, so a sweep can be corrected
   across one if a stream stays silent until the new clock has passed its last time. A control program
-  that knows of a restart should flush, take the sweeps and start a new builder.
+  that knows of a restart should flush, take the sweeps and start a new builder. The example does that
+  when its time is less than in the loop before. It can't see a step back that's shorter than a loop.
 
 ## The packet
 A packet is 52 bytes, and its numbers are little-endian. hosts/c/robot.c writes one.
@@ -218,6 +256,8 @@ can stand between two beams. In a corrected sweep, a black obstacle that's neare
 No index is out of range and no integer overflows, short of counting 2^56 packets or bytes.
 
 ## What's only tested
+- When the example drives. hosts/c/driving_tests.c runs it as it's printed above, while ports go silent or
+  stall, the sensor jams or pauses, and the control program's clock goes back.
 - The geometry: that corrected points land on the walls, and that what swallowed a beam, or what lost
   readings would have shown, is in a blind sector. hosts/c/tests.c drives 2,000 simulated robots with
   different mounts, speeds and turns, and one for an hour. Every corrected point has to be within 3 mm

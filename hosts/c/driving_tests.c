@@ -8,7 +8,17 @@
 #include "expect.h"
 #include "robot.h"
 
+// The example takes its sweeps through `take_and_note`, and its printing is left out, for speed.
+static sweeps_SweepList take_and_note(sweeps_Builder *from);
+static void discard(const char *format, ...) { (void)format; }
+
+#define sweeps_Builder_take_sweeps take_and_note
+#define printf discard
+#define puts discard
 #include "example.c"  // test/hosts.sh cuts this out of README.md.
+#undef sweeps_Builder_take_sweeps
+#undef printf
+#undef puts
 
 enum { LOOP = 250, PACKET = 4000, ARRIVAL = 4750, WHEEL_SAMPLE = 10000, SENSOR_START = 70000000 };
 
@@ -43,10 +53,17 @@ static double room_given;
 void drive(double room_in_mm) { is_driving = true, room_given = room_in_mm; }
 void stop(void) { is_driving = false; }
 
-// This builder is given all that the example's is, to show which sweep is the newest.
-static sweeps_Builder witness;
+static struct { bool is_corrected; int64_t start_time; sweeps_Clearance ahead; } newest;
 
-static struct { bool is_corrected; int64_t true_start; sweeps_Clearance ahead; } newest;
+static sweeps_SweepList take_and_note(sweeps_Builder *from) {
+  sweeps_SweepList ready = sweeps_Builder_take_sweeps(from);
+  for (size_t i = 0; i < ready.size; i++) {
+    newest.is_corrected = ready.data[i].correction.kind == sweeps_Correction_corrected;
+    newest.start_time = ready.data[i].start_time;
+    newest.ahead = sweeps_Sweep_clearance(&ready.data[i], -settings.sensor_heading, 1500);
+  }
+  return ready;
+}
 
 static void send_packet(const Trial *trial, int64_t n, int64_t now) {
   int64_t taken = PACKET * n;
@@ -60,29 +77,19 @@ static void send_packet(const Trial *trial, int64_t n, int64_t now) {
   uint8_t packet[sweeps_packet_size];
   write_packet(packet, SENSOR_START + taken - length_by(trial->paused, taken), 250, first, last, distances);
   on_sensor_bytes(control_clock(trial, now), packet, sizeof packet);
-  sweeps_Builder_push_bytes_at(&witness, (sweeps_Bytes){packet, sizeof packet}, control_clock(trial, now));
 }
 
 static void send_wheels(const Trial *trial, int64_t taken) {
-  if (is_in(trial->wheels_silent, taken)) return;
-  on_wheels(control_clock(trial, taken), 0, 0);
-  sweeps_Builder_push_wheels(&witness, control_clock(trial, taken), 0, 0);
+  if (!is_in(trial->wheels_silent, taken)) on_wheels(control_clock(trial, taken), 0, 0);
 }
 
 // The age here is the true one, whatever the clocks and the sweep's offset say.
 static void check_driving(const Trial *trial, int64_t now) {
-  sweeps_SweepList ready = sweeps_Builder_take_sweeps(&witness);
-  if (ready.size > 0) {
-    const sweeps_Sweep *sweep = &ready.data[ready.size - 1];
-    int64_t start = sweep->start_time - SENSOR_START;
-    newest.is_corrected = sweep->correction.kind == sweeps_Correction_corrected;
-    newest.true_start = start + length_by(trial->paused, start);
-    newest.ahead = sweeps_Sweep_clearance(sweep, -trial->heading, 1500);
-  }
-  sweeps_drop_SweepList(&ready);
+  int64_t began = newest.start_time - SENSOR_START;
+  began += length_by(trial->paused, began);
 
   bool is_clear = newest.ahead.kind == sweeps_Clearance_clear_to && newest.ahead.clear_to > 400;
-  bool may_drive = newest.is_corrected && is_clear && now - newest.true_start <= 300000;
+  bool may_drive = newest.is_corrected && is_clear && now - began <= 300000;
   if (is_driving) EXPECT(may_drive && room_given == newest.ahead.clear_to);
 
   // Once a clock has misbehaved, the example can't know the true age, so it may stop too soon.
@@ -95,20 +102,16 @@ static Changes run(const Trial *trial) {
   sweeps_drop_Builder(&builder);
   settings.sensor_heading = trial->heading;
   sweeps_Builder_new(&settings, &builder);
-  sweeps_Builder_new(&settings, &witness);
 
   Changes changes = {0};
   int64_t n = 0, next_sample = 0;
   for (int64_t now = 0; now <= trial->end; now += LOOP) {
     for (; next_sample <= now && !is_in(trial->wheels_stalled, now); next_sample += WHEEL_SAMPLE) send_wheels(trial, next_sample);
     while (ARRIVAL + PACKET * n <= now && !is_in(trial->sensor_stalled, now)) send_packet(trial, n++, now);
-    if (trial->flush_at && now == trial->flush_at) {
-      sweeps_Builder_flush(&builder);
-      sweeps_Builder_flush(&witness);
-    }
+    if (trial->flush_at && now == trial->flush_at) sweeps_Builder_flush(&builder);
 
     bool was_driving = is_driving;
-    each_loop();
+    each_loop(control_clock(trial, now));
     check_driving(trial, now);
     if (is_driving && length_by(trial->blocked, now) == 0) EXPECT(fabs(room_given - 2000) < 0.005);
     if (is_driving != was_driving) {
@@ -125,7 +128,6 @@ static Changes changes_in(Trial trial) {
   Changes changes;
   EXPECT(pipe(ends) == 0);
   if (fork() == 0) {
-    EXPECT(freopen("/dev/null", "w", stdout));
     changes = run(&trial);
     _exit(write(ends[1], &changes, sizeof changes) != sizeof changes);
   }
@@ -177,6 +179,13 @@ static void it_stops_while_both_ports_are_silent(void) {
   EXPECT(are(changes_in(trial), (Changes){{604750, 2100250, 12604750}, 3}));
 }
 
+// Neither stream's time goes back here, and the stalled packets are too late to lower the offset.
+static void it_stays_stopped_after_a_step_back_that_the_builder_cant_see(void) {
+  Trial trial = {.end = 5000000, .stepped_back = {2000000, 2100000}, .wheels_silent = {2000000, 2100000},
+                 .sensor_stalled = {2000000, 2350000}, .sensor_silent = {2204000, INT64_MAX}};
+  EXPECT(are(changes_in(trial), (Changes){{604750, 2000000}, 2}));
+}
+
 // Two faults in three are left out. The others begin close together, and most of them are short.
 static Span draw_fault(int64_t longest) {
   if (rand() % 3) return (Span){0};
@@ -201,11 +210,12 @@ static void it_drives_only_on_a_recent_corrected_clear_sweep_whatever_fails(void
 }
 
 int main(void) {
-  it_drives_only_on_a_recent_corrected_clear_sweep_whatever_fails();
   it_drives_from_the_first_corrected_sweep();
   it_stays_stopped_after_the_sensor_has_died();
   it_stays_stopped_after_the_motor_has_jammed();
   it_stops_while_the_wheels_are_silent();
   it_stops_while_both_ports_are_silent();
+  it_stays_stopped_after_a_step_back_that_the_builder_cant_see();
+  it_drives_only_on_a_recent_corrected_clear_sweep_whatever_fails();
   puts("The driving tests passed.");
 }
