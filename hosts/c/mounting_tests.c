@@ -1,0 +1,65 @@
+// Checks the minimum range that the README's example chooses, when its sensor is mounted elsewhere.
+#include <math.h>
+#include <string.h>
+
+#include "expect.h"
+#include "robot.h"
+
+static double mount_forward, mount_left;
+
+#include "remounted.c"  // test/hosts.sh makes this from the example, by putting those two in its mount.
+
+void drive(double room_in_mm) { (void)room_in_mm; }
+void stop(void) {}
+
+static double advised_min_range(double forward, double left) {
+  mount_forward = forward, mount_left = left;
+  start();
+  EXPECT(settings.sensor_forward == forward && settings.sensor_left == left);
+  sweeps_drop_Builder(&builder);
+  return settings.min_range;
+}
+
+// The robot turns left on the spot, with its sensor 150 mm forward. A black post swallows 14 beams,
+// and ends up just outside the robot, 12 degrees from ahead.
+static sweeps_Clearance ahead_of_a_turn_past_a_post(double min_range) {
+  sweeps_Settings build = sweeps_Settings_new(1, 200);
+  build.sensor_forward = 150;
+  build.min_range = min_range;
+  sweeps_Builder turning;
+  sweeps_Builder_new(&build, &turning);
+
+  for (int n = 0; n < 25; n++) {
+    uint16_t distances[sweeps_readings_per_packet];
+    for (int i = 0; i < sweeps_readings_per_packet; i++) {
+      int angle = 1440 * n + 90 * i;
+      distances[i] = 3420 <= angle && angle <= 4590 ? 0 : 2000;
+    }
+    uint8_t packet[sweeps_packet_size];
+    write_packet(packet, 4000 * n, 250, 1440 * n, 1440 * n + 1350, distances);
+    sweeps_Builder_push_bytes(&turning, (sweeps_Bytes){packet, sizeof packet});
+  }
+  for (int n = 0; n <= 10; n++) sweeps_Builder_push_wheels(&turning, 10000 * n, -2 * n, 2 * n);
+  sweeps_Builder_flush(&turning);
+
+  sweeps_SweepList ready = sweeps_Builder_take_sweeps(&turning);
+  EXPECT(ready.size == 1 && ready.data->correction.kind == sweeps_Correction_corrected);
+  sweeps_Clearance ahead = sweeps_Sweep_clearance(ready.data, 0, 1500);
+  sweeps_drop_SweepList(&ready);
+  sweeps_drop_Builder(&turning);
+  return ahead;
+}
+
+static void a_post_beside_a_sensor_thats_far_forward_isnt_hidden(void) {
+  sweeps_Clearance too_far_out = ahead_of_a_turn_past_a_post(200);
+  EXPECT(too_far_out.kind == sweeps_Clearance_clear_to && fabs(too_far_out.clear_to - 1990.33) < 0.005);
+  EXPECT(ahead_of_a_turn_past_a_post(50).kind == sweeps_Clearance_unknown);
+
+  EXPECT(ahead_of_a_turn_past_a_post(advised_min_range(150, 0)).kind == sweeps_Clearance_unknown);
+  EXPECT(advised_min_range(150, 0) == 50);
+}
+
+int main(void) {
+  a_post_beside_a_sensor_thats_far_forward_isnt_hidden();
+  puts("The mounting tests passed.");
+}
