@@ -59,7 +59,63 @@ static void a_post_beside_a_sensor_thats_far_forward_isnt_hidden(void) {
   EXPECT(advised_min_range(150, 0) == 50);
 }
 
+enum { RADIUS_OF_ROBOT = 200 };
+
+static Robot robot;
+
+// Returns how many of the swallowed beams hit the post outside the robot, as it stands at the end.
+static int check_swallowed_beams(const sweeps_Sweep *sweep) {
+  Pose end = robot_sensor_at(&robot, sweep->end_time);
+  double facing = end.heading - robot.build.sensor_heading * M_PI / 18000;
+  double center_x = end.x - mount_forward * cos(facing) + mount_left * sin(facing);
+  double center_y = end.y - mount_forward * sin(facing) - mount_left * cos(facing);
+
+  int hits = 0;
+  for (size_t i = 0; i < sweep->readings.size; i++) {
+    sweeps_Reading reading = sweep->readings.data[i];
+    if (reading.distance.is_some) continue;
+
+    // This is the middle of the beam's way through the post.
+    Pose from = robot_sensor_at(&robot, reading.time);
+    double beam = from.heading + reading.angle * M_PI / 18000;
+    double along = (robot.post_x - from.x) * cos(beam) + (robot.post_y - from.y) * sin(beam);
+    double x = from.x + along * cos(beam), y = from.y + along * sin(beam);
+    if (hypot(x - center_x, y - center_y) <= RADIUS_OF_ROBOT) continue;
+
+    int64_t direction = llround((atan2(y - end.y, x - end.x) - end.heading) * 18000 / M_PI);
+    EXPECT(sweeps_Sweep_is_blind(sweep, direction));
+    hits++;
+  }
+  return hits;
+}
+
+// Some of these sensors are out past the robot's edge.
+static void nothing_black_outside_the_robot_looks_open_for_any_mount(void) {
+  srand(1);
+  int hits = 0;
+  for (int trial = 0; trial < 5000; trial++) {
+    memset(&robot, 0, sizeof robot);
+    robot.build = sweeps_Settings_new(0.001, 250);
+    robot.build.sensor_forward = between(-200, 200);
+    robot.build.sensor_left = between(-200, 200);
+    robot.build.sensor_heading = rand() % sweeps_full_turn;
+    robot.build.min_range = advised_min_range(robot.build.sensor_forward, robot.build.sensor_left);
+    robot.speed = between(-1500, 1500);
+    robot.turn_rate = between(-4, 4);
+    robot.has_post = true;
+    robot.post_x = between(-400, 400);
+    robot.post_y = between(-400, 400);
+
+    sweeps_SweepList ready = robot_first_sweep(&robot);
+    EXPECT(ready.size == 1 && ready.data->correction.kind == sweeps_Correction_corrected);
+    hits += check_swallowed_beams(ready.data);
+    sweeps_drop_SweepList(&ready);
+  }
+  EXPECT(hits > 50000);
+}
+
 int main(void) {
+  nothing_black_outside_the_robot_looks_open_for_any_mount();
   a_post_beside_a_sensor_thats_far_forward_isnt_hidden();
   puts("The mounting tests passed.");
 }

@@ -85,6 +85,23 @@ Traffic robot_step(Robot *robot) {
   return traffic;
 }
 
+sweeps_SweepList robot_first_sweep(Robot *robot) {
+  sweeps_Builder builder;
+  sweeps_Builder_new(&robot->build, &builder);
+  for (;;) {
+    Traffic traffic = robot_step(robot);
+    sweeps_Builder_push_bytes_at(&builder, (sweeps_Bytes){traffic.packet, sizeof traffic.packet}, traffic.due_time);
+    if (traffic.has_wheels) sweeps_Builder_push_wheels(&builder, traffic.wheel_time, traffic.left_ticks, traffic.right_ticks);
+
+    sweeps_SweepList ready = sweeps_Builder_take_sweeps(&builder);
+    if (ready.size > 0) {
+      sweeps_drop_Builder(&builder);
+      return ready;
+    }
+    sweeps_drop_SweepList(&ready);
+  }
+}
+
 Pose robot_sensor_at(const Robot *robot, int64_t time) {
   return robot->sensor_poses[(time - robot->sensor_start) / SHOT_MICROS % REMEMBERED_POSES];
 }

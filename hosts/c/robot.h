@@ -38,6 +38,9 @@ enum { PACKETS_PER_SECOND = 312 };  // Rounded down.
 
 Traffic robot_step(Robot *robot);
 
+// Drives, with a new builder and no faults, until a sweep is ready. The caller drops the list.
+sweeps_SweepList robot_first_sweep(Robot *robot);
+
 void write_packet(uint8_t *packet, int64_t time, int interval, int first_angle, int last_angle,
                   const uint16_t *distances);
 
