@@ -29,6 +29,7 @@ correction.
 
 ## Use it
 ```c
+#include <math.h>
 #include <stdio.h>
 #include "sweeps.h"
 
@@ -46,6 +47,9 @@ static int64_t last_loop_time;
 void start(void) {
   settings = sweeps_Settings_new(0.05, 250);  // mm per tick, mm between the wheels
   settings.sensor_forward = 80;
+  double robot_radius = 200;
+  double to_nearest_edge = robot_radius - hypot(settings.sensor_forward, settings.sensor_left);
+  settings.min_range = fmax(to_nearest_edge, 0.000001);  // That's the least that it can be.
   settings.sensor_has_own_clock = true;
   settings.fixed_delay = 1000;  // No packet arrives sooner than this after its last reading.
   sweeps_Builder_new(&settings, &builder);
@@ -148,7 +152,7 @@ out/sweeps.h describes every field. These settings have defaults:
 | `max_wheel_gap` | 100 ms | Wheel samples further apart than this don't cover the time between them |
 | `max_wheel_speed` | 5000 mm/s | A count that changes faster was reset or misread, and covers nothing |
 | `max_angle_gap` | 3° | A wider gap between beams or echoes is blind. Keep it over twice the sensor's step |
-| `min_range` | 200 mm | Blind sectors allow for obstacles from this distance out. More makes them narrower, but a nearer obstacle can look open |
+| `min_range` | 200 mm | Blind sectors allow for obstacles from this distance out, measured from the sensor. More makes them narrower, but a nearer obstacle can look open. The limits below say how to choose it |
 | `sensor_has_own_clock` | false | Whether the packets' times are on another clock than the wheels'. If not, arrival times and the next three are ignored |
 | `fixed_delay` | 0 | The least time from a packet's last reading to its arrival. It counts toward `max_lag`, so keep it well under that |
 | `clock_tolerance` | 2 ms | How much later than the least late packet another can be, and still agree with it |
@@ -162,7 +166,11 @@ Asking a sweep of 500 points how far the way is clear takes about 2 microseconds
 
 ## Limits
 - The robot has a left and a right driven wheel, on a flat floor, with no slip.
-- Set `min_range` to the robot's radius. A black obstacle that's nearer than that can look open.
+- **Set `min_range` to no more than the distance from the sensor to the robot's nearest edge.** A black
+  obstacle that's nearer to the sensor than `min_range` can look open, so the default isn't safe for every
+  robot. For a round one, take its radius less the sensor's distance from its center. A radius of 200 mm
+  with the sensor 150 mm forward gives 50. If the sensor is on the edge or past it, use 0.000001, the least
+  that's allowed. The example does this for a round robot whose center is midway between its wheels.
 - A robot that turns against its sensor's spin leaves directions by the zero mark with no beam. From
   about `max_angle_gap` in a sweep they're blind, so a range across the mark is unknown. To drive through
   such turns, mount the sensor with its mark to one side, and set `sensor_heading`.
@@ -258,6 +266,8 @@ No index is out of range and no integer overflows, short of counting 2^56 packet
 ## What's only tested
 - When the example drives. hosts/c/driving_tests.c runs it as it's printed above, while ports go silent or
   stall, the sensor jams or pauses, and the control program's clock goes back.
+- That the advice on `min_range` leaves nothing black outside the robot looking open
+  (hosts/c/mounting_tests.c).
 - The geometry: that corrected points land on the walls, and that what swallowed a beam, or what lost
   readings would have shown, is in a blind sector. hosts/c/tests.c drives 2,000 simulated robots with
   different mounts, speeds and turns, and one for an hour. Every corrected point has to be within 3 mm
