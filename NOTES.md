@@ -15,7 +15,7 @@
 3. A sweep without wheel data covering it is labeled uncorrected. Samples with a gap or a jump between
    them don't cover it, and nor do samples from the other side of a restart of the wheels' clock.
 4. In a corrected sweep a straight wall is straight, and lies where it would appear from the sweep's
-   final position.
+   final position, so far as the counts and times are true. The README's limits say when they aren't.
 5. A damaged packet gives no wrong readings, and costs none of the good packets around it, however
    the serial port splits the bytes.
 6. No bytes and no wheel positions can crash the control program.

@@ -166,6 +166,14 @@ Asking a sweep of 500 points how far the way is clear takes about 2 microseconds
 
 ## Limits
 - The robot has a left and a right driven wheel, on a flat floor, with no slip.
+- **Coarse encoders bend straight walls, in sweeps that are labeled corrected.** A count can be up to a
+  tick from where its wheel really is, even when parked, and that looks like a turn. In millimeters,
+
+      worst error = tick + 2 × tick × distance ÷ wheel spacing
+
+  For the distance, take the wall's, plus the sensor's from midway between the wheels, plus how far the
+  faster wheel rolls in a sweep. With 20-slot discs (10.2 mm a tick) and wheels 130 mm apart, a distance of
+  2,000 mm gives about 325 mm, which can be far worse than no correction. The example's wheels give under 1 mm.
 - **Set `min_range` to no more than the distance from the sensor to the robot's nearest edge.** A black
   obstacle that's nearer to the sensor than `min_range` can look open, so the default isn't safe for every
   robot. For a round one, take its radius less the sensor's distance from its center. A radius of 200 mm
@@ -181,6 +189,12 @@ Asking a sweep of 500 points how far the way is clear takes about 2 microseconds
   A `fixed_delay` that's too long has the opposite effect.
 - **Drift within a window can't be detected.** A sweep has one offset, which may come from a packet
   that's a window old. At 100 parts in a million, that's 0.1 ms with the default window.
+- **A sensor whose clock pauses, and then goes on from where it stopped, looks like a stalled port.** For
+  up to half a window after the pause began, sweeps are still corrected with the old offset. Their readings
+  from after the pause count as taken too early by its length, so they get the wrong motion. Sweeps are
+  then "clock unknown" until the packets from before the pause are a window old. With the defaults, a pause of
+  300 ms gives two wrong sweeps labeled corrected, and then five unknown. The wrong ones look older than they
+  are, but after a shorter pause the example can still drive on them. If you know of a pause, start a new builder.
 - Stamp arrivals and wheels with a clock that's never stepped forward. A step looks like a stalled
   port, so the old offset stays in use for up to half a window.
 - With a shared clock, an offset between the two streams can't be told from lag. If it's under
@@ -270,8 +284,10 @@ No index is out of range and no integer overflows, short of counting 2^56 packet
   (hosts/c/mounting_tests.c).
 - The geometry: that corrected points land on the walls, and that what swallowed a beam, or what lost
   readings would have shown, is in a blind sector. hosts/c/tests.c drives 2,000 simulated robots with
-  different mounts, speeds and turns, and one for an hour. Every corrected point has to be within 3 mm
-  of a wall, and a black post has to be in a blind sector. No real sensor has been tried.
+  different mounts, speeds and turns, and one for an hour. With ticks of 0.05 mm, every corrected point has
+  to be within 3 mm of a wall, and a black post has to be in a blind sector. No real sensor has been tried.
+- The worst error from coarse encoders, on 5,000 simulated robots (hosts/c/tests.c), and what a paused
+  clock does (tests/limits.tests).
 - That the wait after a restart is enough to keep the two clocks apart, and that correction then
   resumes. tests/restarts.tests generates lags, silences and several restarts in a row. Some restarts
   can't be seen at all, as the limits above say.

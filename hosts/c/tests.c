@@ -166,6 +166,53 @@ static void walls_are_straight_when_the_sensor_has_its_own_clock(void) {
   }
 }
 
+// Returns the largest error of a point, as a share of the worst that the README allows it.
+static double share_of_worst_error(const sweeps_Sweep *sweep) {
+  const sweeps_Settings *build = &robot.build;
+  double faster_wheel = fabs(robot.speed) + fabs(robot.turn_rate) * build->track_width / 2;
+  double rolled = faster_wheel * (sweep->end_time - sweep->start_time) / 1e6;
+  Pose end = robot_sensor_at(&robot, sweep->end_time);
+
+  double largest = 0;
+  for (size_t i = 0; i < sweep->points.size; i++) {
+    sweeps_Point point = sweep->points.data[i];
+    sweeps_Reading reading = sweep->readings.data[point.reading];
+    Pose from = robot_sensor_at(&robot, reading.time);
+    double distance = reading.distance.value, beam = from.heading + reading.angle * M_PI / 18000;
+    double placed = end.heading + atan2(point.y, point.x);
+    double error = hypot(end.x + point.distance * cos(placed) - from.x - distance * cos(beam),
+                         end.y + point.distance * sin(placed) - from.y - distance * sin(beam));
+
+    double reach = distance + hypot(build->sensor_forward, build->sensor_left) + rolled;
+    largest = fmax(largest, error / (build->millimeters_per_tick * (1 + 2 * reach / build->track_width)));
+  }
+  return largest;
+}
+
+// The robots start near the room's edge, so that some walls are close.
+static void coarse_encoders_cost_no_more_than_the_readme_says(void) {
+  srand(5);
+  double largest = 0;
+  for (int trial = 0; trial < 5000; trial++) {
+    build_robot(between(-1500, 1500), between(-4, 4));
+    robot.build = sweeps_Settings_new(between(0.05, 20), between(80, 500));
+    robot.build.sensor_forward = between(-150, 150);
+    robot.build.sensor_left = between(-150, 150);
+    robot.build.sensor_heading = rand() % sweeps_full_turn;
+    robot.pose.y = ROOM_HALF_DEPTH - 400;
+    robot.left = between(0, 20);
+    robot.right = between(0, 20);
+
+    sweeps_SweepList ready = robot_first_sweep(&robot);
+    EXPECT(ready.size == 1 && ready.data->correction.kind == sweeps_Correction_corrected);
+    largest = fmax(largest, share_of_worst_error(ready.data));
+    sweeps_drop_SweepList(&ready);
+  }
+
+  // The limit holds, and isn't loose. To reach it, both counts have to be at their worst twice in a sweep.
+  EXPECT(0.75 < largest && largest <= 1);
+}
+
 static void without_wheel_data_walls_are_bent_and_labeled_so(void) {
   build_robot(500, 2);
   Totals totals = drive(2, 0, (Faults){.wheels_silent_to = INT64_MAX});
@@ -276,6 +323,7 @@ int main(void) {
   walls_are_straight_and_the_post_is_blind_for_any_mount_and_motion();
   a_post_that_was_driven_past_is_blind();
   walls_are_straight_when_the_sensor_has_its_own_clock();
+  coarse_encoders_cost_no_more_than_the_readme_says();
   without_wheel_data_walls_are_bent_and_labeled_so();
   correction_resumes_after_the_wheels_fall_silent();
   a_bad_setting_is_refused();
