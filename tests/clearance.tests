@@ -22,8 +22,15 @@ type Wheels = (i8, i8)?
 const parked: Wheels = (0, 0)
 const forward: Wheels = (10, 10)
 
-fn scan(wheels: Wheels, distance_at: fn(Int) -> u16, lost_packet: Int? = none) -> Sweep {
-  var builder = Builder(Settings(1.0, 200.0))
+const robot = Settings(1.0, 200.0)
+
+fn scan(
+  wheels: Wheels,
+  distance_at: fn(Int) -> u16,
+  lost_packet: Int? = none,
+  settings: Settings = robot,
+) -> Sweep {
+  var builder = Builder(settings)
   for n in 0..25 {
     var distances = [u16(0); 16]
     for i in 0..16 { distances[i] = distance_at(1440 * n + 90 * i) }
@@ -124,6 +131,19 @@ test "a lost packet makes a range unknown, though the rest of it has points" {
 test "a range is unknown if the robot turned so that no beam went there" {
   expect ask(scan((2, -2), room), 0, 1500) == :unknown
   expect ask(scan((-2, 2), room), 0, 1500) is :clear_to(_)
+}
+
+test "reversing at 2.7 meters a second blinds nothing but a missing echo" {
+  post: Int? = each(none, 18_000)
+  sweep = scan((-27, -27), angle => if post == angle { 0 } else { 2000 })
+  expect sweep.blind.is_empty() == (post is none)
+  expect ask(sweep, 0, 1500) == :clear_to(2000.0) and ask(sweep, 9000, 1500) == :clear_to(1944.64)
+  expect (ask(sweep, 18_000, 0) == :unknown) == (post is not none)
+}
+
+test "no steady speed blinds a sweep that has every echo" {
+  (ticks, min_range) = (i8(each(-30..=30)), each(50.0, 120.0, 200.0))
+  expect scan((ticks, ticks), _ => 2000, settings: Settings { ..robot, min_range }).blind.is_empty()
 }
 
 // Walks through the range one direction at a time, with no arithmetic on how far apart angles are.
