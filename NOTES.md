@@ -1,11 +1,7 @@
 # Notes
 
 ## Open questions about the spec
-- Should a range with a blind direction in it be "unknown", even if it has points too? It is for now.
-  Its nearest point would call the way clear past a black obstacle, which rule 2 forbids. Every blind
-  sector counts, whether an echo was missing, a packet was lost or no beam went that way. So a robot
-  that turns against its sensor's spin, by about `max_angle_gap` in a sweep, gets "unknown" for a range
-  across the zero mark.
+None.
 
 ## Rules that must always hold
 1. Every valid reading belongs to exactly one sweep, even when a packet straddles the zero angle,
@@ -56,10 +52,15 @@
 - Lost readings are blind between the beams on either side, if those are more than `max_angle_gap`
   apart. That can miss what's right beside the sensor's own path, within as far as the robot drives
   while the beam turns a radian.
+- Across lost readings or the zero mark, two beams are too far apart if either their directions or their
+  near ends are. Between successive readings only the directions and the points count, so speed alone
+  blinds nothing. If just their points are too far apart, only what's between those is blind.
+- Readings count as lost in a pause of more than half a packet, which is 8 times the longer of the steps
+  on either side of it.
 - A blind sector includes the readings at its edges. One that crosses zero is given as two.
 - A range is every direction that's at most the spread from the given one, the shorter way round. It's
   clear up to its nearest point, or "unknown" if it has no point or touches a blind sector, even at an
-  edge.
+  edge. That's so whatever made the sector blind.
 
 When the sensor has its own clock:
 - A packet arrives with its last byte. An arrival time that's negative or over 2^62 is reported, and

@@ -300,7 +300,8 @@ No index is out of range and no integer overflows, short of counting 2^56 packet
   that a sweep with good data does get corrected (tests/coverage.tests). Also the reason that an
   uncorrected sweep gives.
 - The exact counts of bad packets and skipped bytes.
-- That blind sectors are in order, and that nothing is blind without cause.
+- That blind sectors are in order, and that nothing is blind without cause, at any speed
+  (tests/blindness.tests).
 - That each setting takes effect, beyond what's proved above (tests/settings.tests).
 
 That a computed bearing fits in an integer is checked on every call. The settings' ranges leave it

@@ -1,6 +1,7 @@
 // Finds the directions about which a sweep says nothing.
 
-import ./readings { Angle, full_turn }
+import ./packets { readings_per_packet }
+import ./readings { Angle, Micros, full_turn }
 import ./sectors { Bearing, Sector, add_arc, covers }
 
 // This leaves room to add a turn.
@@ -8,7 +9,13 @@ pub type RayBearing = Int where -(1 << 60) <= it <= 1 << 60
 
 // One reading's beam, as seen from the sweep's final position. If it was fired from somewhere else,
 // it's seen from the side, and so stretches over all the bearings between its two ends.
-pub data Ray { near: RayBearing, far: RayBearing, echo: RayBearing?, passed: Passed? = none }
+pub data Ray {
+  time: Micros,
+  near: RayBearing,
+  far: RayBearing,
+  echo: RayBearing?,
+  passed: Passed? = none,
+}
 
 // A beam that the sensor has since moved along or past. It's seen behind the sensor from its
 // `start` to its `entry` into the circle of `min_range`, and again from its `exit` outward.
@@ -39,7 +46,13 @@ pub fn blind_sectors(rays: [Ray], max_gap: Angle) -> List<Sector> {
 
     // The last ray's neighbor is the first one, a turn later.
     (next, shift) = if at + 1 < rays.size { (rays[at + 1], 0) } else { (rays[0], full_turn) }
-    are_close = max(next.near - ray.near, next.far - ray.far) + shift <= max_gap
+
+    // Where shots are missing, the robot may have moved sideways and left a strip between two
+    // beams. Successive shots leave none, though their near ends can be far apart if they graze
+    // `min_range`.
+    are_close = next.far - ray.far + shift <= max_gap
+      and (next.near - ray.near + shift <= max_gap or is_followed_at_once(rays, at))
+
     if are_close and ray.echo is some(from) and next.echo is some(to) {
       // The robot may now look behind an edge that hid something from the beams.
       if to + shift - from > max_gap { add_arc(edit blind, from, to + shift) }
@@ -59,6 +72,19 @@ pub fn blind_sectors(rays: [Ray], max_gap: Angle) -> List<Sector> {
   }
 
   sectors.merged(blind)
+}
+
+// Returns whether the next ray is the sensor's next shot. Shots are lost a packet at a time, so the
+// steps on either side of a loss show the usual pace. Half a packet allows for uneven times.
+fn is_followed_at_once(rays: [Ray], at: Size) -> Bool {
+  step = time_to_next(rays, at) else return false
+  usual = max(time_to_next(rays, at - 1) else 0, time_to_next(rays, at + 1) else 0)
+  step.ceil_div(readings_per_packet / 2) <= usual
+}
+
+fn time_to_next(rays: [Ray], at: Int) -> Int? {
+  from = try rays.get(at)
+  (try rays.get(at + 1)).time - from.time
 }
 
 fn add_passed(edit blind: List<Sector>, ray: Ray) {

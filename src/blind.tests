@@ -1,5 +1,9 @@
-fn hit(bearing: RayBearing) -> Ray { Ray { near: bearing, far: bearing, echo: bearing } }
-fn miss(bearing: RayBearing) -> Ray { Ray { near: bearing, far: bearing, echo: none } }
+// The sensor turns a degree in 100 microseconds.
+fn hit(bearing: RayBearing) -> Ray {
+  Ray { time: full_turn + bearing, near: bearing, far: bearing, echo: bearing }
+}
+
+fn miss(bearing: RayBearing) -> Ray { Ray { ..hit(bearing), echo: none } }
 
 // A ray at each whole degree.
 fn degrees(from: Int, to: Int) -> List<Ray> {
@@ -28,7 +32,7 @@ test "a missing echo stays blind where the sweep's overlap has an echo" {
 }
 
 test "a missing echo that's seen from the side is blind along its whole beam" {
-  swallowed = Ray { near: 11_000, far: 9000, echo: none }
+  swallowed = Ray { ..miss(9000), near: 11_000 }
   expect blind(degrees(0, 90) + [swallowed] + degrees(91, 360)) == [(8900, 11_000)]
 }
 
@@ -44,6 +48,21 @@ test "the part of the circle that wasn't swept is blind" {
 
 test "a strip between the last beam and the first is blind, though they're parallel" {
   expect blind([Ray { ..hit(0), near: 2000 }] + degrees(1, 360)) == [(0, 2000), (35_900, 35_999)]
+}
+
+test "near ends that are far apart are blind only after a pause of over half a packet" {
+  (pause, expected) = each((100, List<(Int, Int)>()), (800, []), (801, [(8000, 9100)]))
+  later = degrees(91, 360).map(ray => Ray { ..ray, time: ray.time - 100 + pause })
+  expect blind(degrees(0, 90) + [Ray { ..hit(9000), near: 8000 }] + later) == expected
+}
+
+test "the first and last steps of a sweep are judged by the one step beside them" {
+  (pause, is_blind) = each((100, false), (1700, true))
+  first = Ray { ..hit(0), time: hit(100).time - pause, near: -1000 }
+  expect blind([first] + degrees(1, 360)).is_empty() != is_blind
+
+  last = Ray { ..hit(35_900), time: hit(35_800).time + pause, near: 36_900 }
+  expect blind(degrees(0, 359) + [last]).is_empty() != is_blind
 }
 
 test "what an edge hid from the beams is blind" {

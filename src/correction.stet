@@ -225,7 +225,12 @@ fn moved_point(reading: Size, angle: Angle, distance: Distance, pose: Pose, bear
 
 fn reported_ray(reading: Reading) -> Ray {
   angle = reading.angle
-  Ray { near: angle, far: angle, echo: if reading.distance is none { none } else { angle } }
+  Ray {
+    time: reading.time,
+    near: angle,
+    far: angle,
+    echo: if reading.distance is none { none } else { angle },
+  }
 }
 
 // Returns how a beam that was fired from `pose` looks from the origin.
@@ -254,6 +259,7 @@ fn moved_ray(reading: Reading, pose: Pose, min_range: F64) -> Ray {
   }
 
   Ray {
+    time: reading.time,
     near: to_bearing(direction + beside.atan2(near_along)),
     far: to_bearing(direction),
     echo: reading.distance.map(
