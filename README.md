@@ -173,7 +173,7 @@ Asking a sweep of 500 points how far the way is clear takes about 2 microseconds
 
   For the distance, take the wall's, plus the sensor's from midway between the wheels, plus how far the
   faster wheel rolls in a sweep. With 20-slot discs (10.2 mm a tick) and wheels 130 mm apart, a distance of
-  2,000 mm gives about 325 mm, which can be far worse than no correction. The example's wheels give under 1 mm.
+  2,000 mm gives 324 mm, which can be far worse than no correction. The example's wheels give 0.85 mm.
 - **Set `min_range` to no more than the distance from the sensor to the robot's nearest edge.** A black
   obstacle that's nearer to the sensor than `min_range` can look open, so the default isn't safe for every
   robot. For a round one, take its radius less the sensor's distance from its center. A radius of 200 mm
@@ -192,9 +192,10 @@ Asking a sweep of 500 points how far the way is clear takes about 2 microseconds
 - **A sensor whose clock pauses, and then goes on from where it stopped, looks like a stalled port.** For
   up to half a window after the pause began, sweeps are still corrected with the old offset. Their readings
   from after the pause count as taken too early by its length, so they get the wrong motion. Sweeps are
-  then "clock unknown" until the packets from before the pause are a window old. With the defaults, a pause of
-  300 ms gives two wrong sweeps labeled corrected, and then five unknown. The wrong ones look older than they
-  are, but after a shorter pause the example can still drive on them. If you know of a pause, start a new builder.
+  then "clock unknown" until the packets from before the pause are a window old. At 10 revolutions a second,
+  a pause of 300 ms can give two wrong sweeps labeled corrected, and then five unknown. The wrong ones never
+  look newer than they are, but after a shorter pause the example can still drive on them. If you know of a
+  pause, start a new builder.
 - Stamp arrivals and wheels with a clock that's never stepped forward. A step looks like a stalled
   port, so the old offset stays in use for up to half a window.
 - With a shared clock, an offset between the two streams can't be told from lag. If it's under
