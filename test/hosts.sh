@@ -4,17 +4,11 @@ set -e
 
 stet build --lib c sweeps.stet -o dist/c
 
-sed -n '/^```c$/,/^```$/p' README.md | grep -v '^```' > dist/example.c
-sed 's/sensor_forward = 80;/sensor_forward = mount_forward, settings.sensor_left = mount_left;/' \
-  dist/example.c > dist/remounted.c
-
-for program in tests driving_tests mounting_tests demo; do
-  cc -O2 -Wall -Wextra -Werror -iquote dist -iquote dist/c hosts/c/$program.c hosts/c/robot.c \
-    dist/c/libsweeps.a -pthread -lm -o dist/$program
+for program in tests demo; do
+  cc -O2 -Wall -Wextra -Werror -iquote dist/c hosts/c/$program.c hosts/c/robot.c dist/c/libsweeps.a \
+    -pthread -lm -o dist/$program
 done
 
-dist/mounting_tests
-dist/driving_tests
 dist/tests
 
 dist/demo dist/demo.svg > dist/demo.txt

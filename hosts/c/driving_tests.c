@@ -15,7 +15,7 @@ static void discard(const char *format, ...) { (void)format; }
 #define sweeps_Builder_take_sweeps take_and_note
 #define printf discard
 #define puts discard
-#include "example.c"  // test/hosts.sh cuts this out of README.md.
+#include "example.c"  // test/example.sh cuts this out of README.md.
 #undef sweeps_Builder_take_sweeps
 #undef printf
 #undef puts

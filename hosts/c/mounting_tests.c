@@ -7,7 +7,7 @@
 
 static double mount_forward, mount_left;
 
-#include "remounted.c"  // test/hosts.sh makes this from the example, by putting those two in its mount.
+#include "remounted.c"  // test/example.sh makes this from the example, by putting those two in its mount.
 
 void drive(double room_in_mm) { (void)room_in_mm; }
 void stop(void) {}
