@@ -33,8 +33,8 @@ None.
 - A sweep is corrected whole or not at all, and wheel positions are never extrapolated. An
   uncorrected sweep says why.
 - Each wheel is taken to keep a steady speed between two samples.
-- Wheel counts may wrap at 32 bits. A narrower counter's wrap looks like a jump, so the caller should
-  widen it.
+- Wheel counts have to be 32 bits wide, and may wrap. A narrower counter's wrap is taken for real
+  motion if it's within `max_wheel_speed`.
 - If either stream's time goes back, the wheels' clock has restarted. The sweep that's under way ends
   there, every reading so far comes out, and the earlier wheel samples are then forgotten. That happens
   for each stream in turn, so one restart can cut two sweeps short. If the sensor has its own clock,
