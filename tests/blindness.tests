@@ -8,6 +8,7 @@ import ../src/readings { Reading }
 import ../src/sectors { Sector }
 import ../src/settings { Settings }
 import ../src/wire { Fields }
+import ./rig { ask, scan, steady }
 
 data Scene {
   settings: Settings = Settings(1.0, 200.0),
@@ -128,4 +129,11 @@ test "a lost packet is blind if its neighbors are too far apart close to the rob
   expect Scene { settings, left: 0, right: 0, lost_packet: 6 }.scan().blind.is_empty()
   expect Scene { settings, left: -200, right: -200, lost_packet: 6 }.scan().blind
     == [Sector { first: 3624, last: 10_080 }]
+}
+
+test "a sweep with no echoes is corrected, and blind all round" {
+  sweep = scan(steady(1, 1), angle => if angle % 180 == 0 { 0 } else { 0xffff })
+  expect sweep.readings.size == 400 and sweep.points.is_empty()
+  expect sweep.blind == [Sector { first: 0, last: 35_999 }]
+  expect ask(sweep, 0, 18_000) == :unknown
 }
