@@ -4,14 +4,16 @@
 must only panic explicitly
 
 import ./src/clock { Arrival, SensorClock }
-import ./src/correction { Sweep, is_honest }
+import ./src/correction { make_sweep }
 import ./src/history { History }
+import ./src/honesty { is_honest }
 import ./src/packets { Packet, SpinRate }
 import ./src/placement { older_samples_change_nothing }
 import ./src/readings { ClockOffset, Micros, Reading }
 import ./src/revolutions { Revolution, Splitter }
 import ./src/settings { Settings }
 import ./src/stream { Decoder, LineCounts, leftover, packets_in }
+import ./src/sweep { Sweep }
 import ./src/timeline { Timeline }
 import ./src/wheels { WheelLog, WheelSample, is_end_of }
 
@@ -305,7 +307,7 @@ fn Builder.release(edit self, count: Size) {
   if @timeline.doubtful_until is some(time) { @wheels.forget_through(time) }
 
   released = @waiting[..count].map(
-    finished => Sweep.of(finished.revolution, @wheels, @settings, finished.offset)
+    finished => make_sweep(finished.revolution, @wheels, @settings, finished.offset)
   )
   proof flat_map_same(
     released,

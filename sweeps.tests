@@ -1,4 +1,4 @@
-import ./src/correction { Correction }
+import ./src/sweep { Correction }
 import ./src/wire { Fields }
 
 const robot = Settings(1.0, 200.0)

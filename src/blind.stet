@@ -1,28 +1,9 @@
 // Finds the directions about which a sweep says nothing.
 
 import ./packets { readings_per_packet }
-import ./readings { Angle, Micros, full_turn }
+import ./rays { Passed, Ray }
+import ./readings { Angle, full_turn }
 import ./sectors { Bearing, Sector, add_arc, covers }
-
-// This leaves room to add a turn.
-pub type RayBearing = Int where -(1 << 60) <= it <= 1 << 60
-
-// One reading's beam, as seen from the sweep's final position. If it was fired from somewhere else,
-// it's seen from the side, and so stretches over all the bearings between its two ends.
-pub data Ray {
-  time: Micros,
-  near: RayBearing,
-  far: RayBearing,
-  echo: RayBearing?,
-  passed: Passed? = none,
-}
-
-// A beam that the sensor has since moved along or past. It's seen behind the sensor from its
-// `start` to its `entry` into the circle of `min_range`, and again from its `exit` outward.
-pub data Passed { start: RayBearing, entry: RayBearing, exit: RayBearing }
-
-fn Ray.lowest(self) -> RayBearing { min(min(@near, @far), @echo else @far) }
-fn Ray.highest(self) -> RayBearing { max(max(@near, @far), @echo else @far) }
 
 // Takes the rays in the order that they were fired.
 pub fn blind_sectors(rays: [Ray], max_gap: Angle) -> List<Sector> {

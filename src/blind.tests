@@ -1,3 +1,5 @@
+import ./rays { RayBearing }
+
 // The sensor turns a degree in 100 microseconds.
 fn hit(bearing: RayBearing) -> Ray {
   Ray { time: full_turn + bearing, near: bearing, far: bearing, echo: bearing }

@@ -1,6 +1,8 @@
 import math { pi }
-import ./readings { Distance }
+import ./rays { to_bearing }
+import ./readings { Micros, Reading }
 import ./revolutions { Splitter }
+import ./sectors { Sector }
 import ./wheels { WheelSample }
 
 // A revolution with a reading at each degree, 100 microseconds apart.
@@ -32,7 +34,7 @@ const spinner = Settings(pi / 1.8, 200.0)
 fn Point.is_at(self, x: F64, y: F64) -> Bool { (@x - x).hypot(@y - y) < 1e-6 }
 
 test "a parked robot's points stay where they were reported" {
-  sweep = Sweep.of(revolution(_ => 1000), rolling(0, 0), robot)
+  sweep = make_sweep(revolution(_ => 1000), rolling(0, 0), robot)
   expect sweep.correction == :corrected and sweep.blind.is_empty()
   expect sweep.start_time == 0 and sweep.end_time == 35_900
   expect sweep.points[90].is_at(0.0, 1000.0)
@@ -40,21 +42,21 @@ test "a parked robot's points stay where they were reported" {
 }
 
 test "a wall that the robot drove toward is nearer at the end" {
-  sweep = Sweep.of(revolution(_ => 1000), rolling(100, 100), robot)
+  sweep = make_sweep(revolution(_ => 1000), rolling(100, 100), robot)
   expect sweep.points[0].is_at(900.0, 0.0) and sweep.points[0].distance.is_near(900.0, 1e-6)
   expect sweep.points[359].distance.is_near(1000.0, 1e-6)
 }
 
 test "turning with the sensor overlaps the sweep, and turning against it leaves a blind sector" {
-  along = Sweep.of(revolution(_ => 1000), rolling(-20, 20), spinner)
+  along = make_sweep(revolution(_ => 1000), rolling(-20, 20), spinner)
   expect along.points[0].angle == 34_000 and along.blind.is_empty()
 
-  against = Sweep.of(revolution(_ => 1000), rolling(20, -20), spinner)
+  against = make_sweep(revolution(_ => 1000), rolling(20, -20), spinner)
   expect against.blind == [Sector { first: 0, last: 2000 }, Sector { first: 35_900, last: 35_999 }]
 }
 
 test "wheel data that ends early leaves the whole sweep as it was reported" {
-  sweep = Sweep.of(revolution(_ => 1000), rolling(100, 100, end: 35_899), robot)
+  sweep = make_sweep(revolution(_ => 1000), rolling(100, 100, end: 35_899), robot)
   expect sweep.correction == :uncorrected(:wheels_end_early)
   expect sweep.points[0].is_at(1000.0, 0.0)
 }
@@ -64,37 +66,37 @@ test "each reading counts as taken at its own time plus the offset" {
   var log = rolling(0, 0, end: 10_000)
   log.add(WheelSample { time: 45_900, left: 100, right: 100 })
 
-  sweep = Sweep.of(revolution(_ => 1000), log, robot, clock_offset: 10_000)
+  sweep = make_sweep(revolution(_ => 1000), log, robot, clock_offset: 10_000)
   expect sweep.correction == :corrected and sweep.points[0].is_at(900.0, 0.0)
   expect sweep.clock_offset == 10_000 and sweep.start_time == 0 and sweep.end_time == 35_900
 }
 
 test "an offset can put a sweep outside the wheel data, or before that clock began" {
   (offset, reason) = each((1, Uncovered.wheels_end_early), (-1, :wheels_start_late))
-  sweep = Sweep.of(revolution(_ => 1000), rolling(100, 100), robot, offset)
+  sweep = make_sweep(revolution(_ => 1000), rolling(100, 100), robot, offset)
   expect sweep.correction == :uncorrected(reason) and sweep.clock_offset == offset
 }
 
 test "with no offset the clock is unknown, whatever the wheel data is like" {
-  sweep = Sweep.of(revolution(_ => 1000), each(rolling(100, 100), WheelLog.new()), robot, none)
+  sweep = make_sweep(revolution(_ => 1000), each(rolling(100, 100), WheelLog.new()), robot, none)
   expect sweep.correction == :uncorrected(:clock_unknown) and sweep.clock_offset is none
   expect sweep.points[0].is_at(1000.0, 0.0)
 }
 
 test "a missing echo is a reading with no point, in a blind sector that turns with the rest" {
   gappy = revolution(degree => if degree == 90 { none } else { 1000 })
-  uncorrected = Sweep.of(gappy, WheelLog.new(), robot)
+  uncorrected = make_sweep(gappy, WheelLog.new(), robot)
   expect uncorrected.readings.size == 360 and uncorrected.points.size == 359
   expect uncorrected.points[90].reading == 91
   expect uncorrected.blind == [Sector { first: 8900, last: 9100 }]
 
   // 270 and 268 of the 359 steps of a 20 degree turn were still to come.
-  expect Sweep.of(gappy, rolling(-20, 20), spinner).blind == [Sector { first: 7396, last: 7607 }]
+  expect make_sweep(gappy, rolling(-20, 20), spinner).blind == [Sector { first: 7396, last: 7607 }]
 }
 
 test "a black post is in a blind sector, however far along the beam it stood" {
   gappy = revolution(degree => if degree == 90 { none } else { 3000 })
-  sweep = Sweep.of(gappy, rolling(150, 150), robot)
+  sweep = make_sweep(gappy, rolling(150, 150), robot)
   driven_since = 150.0 * 269.0 / 359.0
   range = each(170.0, 500.0, 2900.0, 60_000.0)
   expect sweep.is_blind(to_bearing(range.atan2(-driven_since)))
@@ -105,13 +107,13 @@ test "a black post that the robot has driven past is in a blind sector" {
   // The beam went 20 degrees left of ahead, and the robot then drove on 283 mm. A post that's 50 mm
   // or 480 mm along the beam ends up 237 mm or 235 mm away, which is further than `min_range`.
   gappy = revolution(degree => if degree == 20 { none } else { 3000 })
-  sweep = Sweep.of(gappy, rolling(300, 300), Settings { ..robot, max_wheel_speed: 10_000.0 })
+  sweep = make_sweep(gappy, rolling(300, 300), Settings { ..robot, max_wheel_speed: 10_000.0 })
   expect sweep.is_blind(each(17_586, 4438))
   expect not sweep.is_blind(9000) and not sweep.is_blind(27_000)
 }
 
 test "an uncorrected point has exactly its reading's distance and angle" {
-  sweep = Sweep.of(revolution(degree => 1000 + degree), WheelLog.new(), robot)
+  sweep = make_sweep(revolution(degree => 1000 + degree), WheelLog.new(), robot)
   expect sweep.points.map(point => (Int(point.angle), point.distance))
     == List.filled_by(360, degree => (degree * 100, F64(1000 + degree)))
 
@@ -132,7 +134,7 @@ test "whatever swallowed a beam is never in an open direction" (
 ) {
   settings = Settings { ..robot, min_range: F64(min_range) }
   gappy = revolution(degree => if degree == missing { none } else { 3000 })
-  sweep = Sweep.of(gappy, rolling(left, right), settings)
+  sweep = make_sweep(gappy, rolling(left, right), settings)
   expect sweep.correction == :corrected
 
   // Where the robot ended up, and where the obstacle is, from where the beam was fired.
@@ -177,7 +179,7 @@ test "whatever lost readings would have shown is never in an open direction" (
   }
 
   gappy = splitter.finish() else panic("there are readings")
-  sweep = Sweep.of(gappy, rolling(travel, travel), settings)
+  sweep = make_sweep(gappy, rolling(travel, travel), settings)
   expect sweep.correction == :corrected
   if lost_degrees.size * 100 < settings.max_angle_gap { return }
 
@@ -196,5 +198,5 @@ test "whatever lost readings would have shown is never in an open direction" (
 
 test "driving fast doesn't blind a sweep that has every echo" {
   settings = Settings { ..robot, max_wheel_speed: 30_000.0, min_range: each(1.0, 200.0) }
-  expect Sweep.of(revolution(_ => 3000), rolling(500, 500), settings).blind.is_empty()
+  expect make_sweep(revolution(_ => 3000), rolling(500, 500), settings).blind.is_empty()
 }

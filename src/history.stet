@@ -6,11 +6,11 @@
 // lists those as not proved.
 
 import ./clock { Arrival, is_agreed_by }
-import ./correction { Sweep }
 import ./packets { Packet }
 import ./placement { is_corrected_from }
 import ./readings { ClockOffset, Micros, Reading }
 import ./settings { Settings }
+import ./sweep { Sweep }
 import ./wheels { WheelSample }
 
 // What arrived over a stretch in which neither stream's time went back. It leaves out what may have

@@ -1,14 +1,14 @@
 // Says where a corrected sweep's points and swallowed beams belong. Only claims read this.
 //
-// The formulas are written out again on purpose, so that a slip in correction.stet can't change
-// them.
+// The formulas are written out again on purpose, so that a slip in correction.stet or rays.stet
+// can't change them.
 
-import ./blind { Ray }
-import ./correction { Point, Sweep }
 import ./motion { Pose, pose_at }
+import ./rays { Ray }
 import ./readings { Distance, Reading, full_turn }
 import ./sectors { Sector, covers }
 import ./settings { Settings }
+import ./sweep { Point, Sweep }
 import ./wheels { WheelSample, is_end_of, spans }
 
 // Some of these samples, one after another, cover the sweep and account for its correction.

@@ -3,10 +3,10 @@
 
 import random
 import ../sweeps { Builder }
-import ../src/correction { Sweep }
 import ../src/readings { Reading }
 import ../src/sectors { Sector }
 import ../src/settings { Settings }
+import ../src/sweep { Sweep }
 import ../src/wire { Fields }
 import ./rig { ask, scan, steady }
 

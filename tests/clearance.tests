@@ -2,8 +2,8 @@
 
 import random
 import ../sweeps { Builder }
-import ../src/correction { Clearance, Sweep }
 import ../src/settings { Settings }
+import ../src/sweep { Clearance, Sweep }
 import ../src/wire { Fields }
 
 const lowest = Int.min_value()

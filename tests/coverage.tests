@@ -1,8 +1,8 @@
 // Checks that good wheel data is never wasted. The claims would let every sweep be uncorrected.
 
 import ../sweeps { Builder }
-import ../src/correction { Sweep }
 import ../src/settings { Settings }
+import ../src/sweep { Sweep }
 import ../src/wire { Fields }
 
 // These are in milliseconds. A lead is how far the wheels are ahead of the next packet. With 10

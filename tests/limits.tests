@@ -1,9 +1,9 @@
 // Answers that a user might not expect. The README warns of each one.
 
 import ../sweeps { Builder }
-import ../src/correction { Correction }
 import ../src/sectors { Sector }
 import ../src/settings { Settings }
+import ../src/sweep { Correction }
 import ../src/wire { Fields }
 import ./rig { ask, first_point, packet, robot, samples, scan, steady }
 

@@ -1,9 +1,9 @@
 // Drives a builder with data that makes no physical sense.
 
 import ../sweeps { Builder }
-import ../src/correction { Sweep }
 import ../src/readings { Angle }
 import ../src/settings { Settings }
+import ../src/sweep { Sweep }
 import ../src/wire { Fields }
 
 // Times are close together, so that packets and wheel samples often overlap.

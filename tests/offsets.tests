@@ -1,9 +1,9 @@
 // Compares each sweep's offset with a slow model that keeps every packet, whatever is pushed.
 
 import ../sweeps { Builder }
-import ../src/correction { Sweep }
 import ../src/readings { Angle }
 import ../src/settings { Settings }
+import ../src/sweep { Sweep }
 import ../src/wire { Fields }
 
 // Times are a few microseconds apart, so that they often meet a limit exactly.

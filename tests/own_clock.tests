@@ -2,8 +2,8 @@
 // straight ahead at a meter a second.
 
 import ../sweeps { Builder }
-import ../src/correction { Correction, Sweep }
 import ../src/settings { Settings }
+import ../src/sweep { Correction, Sweep }
 import ../src/wire { Fields }
 
 const robot = Settings { ..Settings(1.0, 200.0), sensor_has_own_clock: true, fixed_delay: 1000 }

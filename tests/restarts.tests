@@ -1,8 +1,8 @@
 // Restarts the clock under a builder, and checks that its two sides are never mixed.
 
 import ../sweeps { Builder }
-import ../src/correction { Correction, Sweep }
 import ../src/settings { Settings }
+import ../src/sweep { Correction, Sweep }
 import ../src/wire { Fields }
 
 const robot = Settings(1.0, 200.0)

@@ -1,8 +1,8 @@
 // What the tests of a whole builder share: a robot, its sensor and its wheels.
 
 import ../sweeps { Builder }
-import ../src/correction { Clearance, Sweep }
 import ../src/settings { Settings }
+import ../src/sweep { Clearance, Sweep }
 import ../src/wheels { WheelSample }
 import ../src/wire { Fields }
 

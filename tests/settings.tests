@@ -1,9 +1,9 @@
 // Checks that each setting takes effect, at values on both sides of its default.
 
 import ../sweeps { Builder }
-import ../src/correction { Correction, Sweep }
 import ../src/sectors { Sector }
 import ../src/settings { Settings }
+import ../src/sweep { Correction, Sweep }
 import ../src/wire { Fields }
 
 const robot = Settings(1.0, 200.0)

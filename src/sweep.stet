@@ -1,0 +1,46 @@
+// The finished sweep, as a caller gets it.
+
+part clearance
+
+import ./honesty { hides_missing_echoes }
+import ./readings { Angle, ClockOffset, Micros, Reading, full_turn }
+import ./sectors { Sector, covers, is_in_range, is_in_sectors, separation }
+import ./wheels { Uncovered }
+
+// An uncorrected sweep's points and blind sectors are just where the sensor reported them.
+pub type Correction = uncorrected(Uncovered) | corrected
+
+// An echo, in millimeters from the sensor. x is toward its zero mark, and y is to the left of that.
+pub data Point {
+  x: F64,
+  y: F64,
+  // The same place, as a direction and a distance.
+  angle: Angle,
+  distance: F64,
+  // The index of the reading that it came from.
+  reading: Size,
+}
+
+// One revolution. If it's corrected, it's as seen from where the sensor was at `end_time`.
+pub data Sweep {
+  // These are on the sensor's clock, as the readings' times are.
+  start_time: Micros,
+  end_time: Micros,
+  correction: Correction,
+  // Every reading, with or without an echo, as the sensor reported it.
+  readings: List<Reading>,
+  // One point for each reading that has an echo, in the same order.
+  points: List<Point>,
+  // The directions about which nothing is known, in rising order. Never treat them as open.
+  blind: List<Sector>,
+  // Add this to the sweep's times to put them on the wheels' clock. It's none unless it was
+  // confirmed, and always 0 if the clock is shared.
+  clock_offset: ClockOffset?,
+}
+
+// Returns whether nothing is known in this direction. It may be negative, or over a full turn.
+export fn Sweep.is_blind(self, angle: Int) -> Bool {
+  claim result == covers(@blind, angle)
+
+  is_in_sectors(@blind, angle)
+}
