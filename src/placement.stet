@@ -79,16 +79,20 @@ spec fn hides(blind: [Sector], one_end: Int?, other_end: Int?) -> Bool {
 pub spec fn is_ray_of(ray: Ray, beam: Beam, distance: Distance?, min_range: F64) -> Bool {
   beam.near_end(min_range) == Int(ray.near)
     and rounded(beam.direction) == Int(ray.far)
-    and match distance {
-      some(mm) => ray.echo is some(echo) and beam.bearing_at(beam.along + F64(mm)) == Int(echo)
-      none => ray.echo is none
-    }
+    and has_echo_of(ray, beam, distance)
     and if beam.along < -beam.crossing(min_range) {
       ray.passed is some(passed)
         and beam.bearing_at(beam.along) == Int(passed.start)
         and beam.bearing_at(-beam.crossing(min_range)) == Int(passed.entry)
         and beam.bearing_at(beam.crossing(min_range)) == Int(passed.exit)
     }
+}
+
+pub spec fn has_echo_of(ray: Ray, beam: Beam, distance: Distance?) -> Bool {
+  match distance {
+    some(mm) => ray.echo is some(echo) and beam.bearing_at(beam.along + F64(mm)) == Int(echo)
+    none => ray.echo is none
+  }
 }
 
 // The bearing at which the beam is `min_range` from the origin, or as far as its start if that's
