@@ -22,7 +22,7 @@ export fn Sweep.clearance(self, direction: Int, spread: Int) -> Clearance {
 
   // The robot is never sent along a beam that something swallowed. For a corrected sweep, that
   // follows from the claim above and `is_seen_from`.
-  claim if @correction is :uncorrected(_) and hides_missing_echoes(self) {
+  claim if @correction is :uncorrected(_) and is_blind_at_missing_echoes(self) {
     every reading in @readings {
       if reading.distance is none and is_in_range(reading.angle, direction, spread) {
         result is :unknown

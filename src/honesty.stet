@@ -4,12 +4,19 @@ import ./readings { Reading, full_turn }
 import ./sectors { covers }
 import ./sweep { Point, Sweep }
 
-// A missing echo isn't passed off as open space.
+// Five rules, which together keep a sweep from saying more than its readings do:
+// 1. Its start and end are the times of its first and last readings.
+// 2. It has a point for each echo, and no others.
+// 3. If it's uncorrected, each point is where its reading says.
+// 4. If it's uncorrected, each missing echo's own angle is blind.
+// 5. A direction is only left open if there's a point beside it.
+//
+// For a corrected sweep, `is_seen_from` in placement.stet takes the place of 3 and 4.
 pub spec fn is_honest(sweep: Sweep, max_gap: Int) -> Bool {
   has_true_times(sweep)
     and has_points_for_echoes(sweep.points, sweep.readings)
-    and leaves_uncorrected_points_alone(sweep)
-    and hides_missing_echoes(sweep)
+    and (sweep.correction is :corrected or leaves_points_alone(sweep))
+    and (sweep.correction is :corrected or is_blind_at_missing_echoes(sweep))
     and is_open_only_by_points(sweep, max_gap)
 }
 
@@ -26,8 +33,8 @@ pub spec fn has_points_for_echoes(points: [Point], readings: [Reading]) -> Bool 
     and every i in 0..points.size, j in i + 1..points.size { points[i].reading < points[j].reading }
 }
 
-spec fn leaves_uncorrected_points_alone(sweep: Sweep) -> Bool {
-  sweep.correction is :corrected or every point in sweep.points {
+spec fn leaves_points_alone(sweep: Sweep) -> Bool {
+  every point in sweep.points {
     sweep.readings.get(point.reading) is some(reading) and is_as_reported(point, reading)
   }
 }
@@ -41,15 +48,9 @@ pub spec fn is_as_reported(point: Point, reading: Reading) -> Bool {
     and identical(point.y, F64(distance) * direction.sin())
 }
 
-pub spec fn hides_missing_echoes(sweep: Sweep) -> Bool {
+pub spec fn is_blind_at_missing_echoes(sweep: Sweep) -> Bool {
   every reading in sweep.readings {
-    if reading.distance is none {
-      if sweep.correction is :corrected {
-        sweep.blind.size > 0
-      } else {
-        covers(sweep.blind, reading.angle)
-      }
-    }
+    if reading.distance is none { covers(sweep.blind, reading.angle) }
   }
 }
 

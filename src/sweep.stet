@@ -2,7 +2,7 @@
 
 part clearance
 
-import ./honesty { hides_missing_echoes }
+import ./honesty { is_blind_at_missing_echoes }
 import ./readings { Angle, ClockOffset, Micros, Reading, full_turn }
 import ./sectors { Sector, covers, is_in_range, is_in_sectors, separation }
 import ./wheels { Uncovered }
