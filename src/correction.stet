@@ -16,7 +16,7 @@ pub fn make_sweep(
   revolution: Revolution,
   log: WheelLog,
   settings: Settings,
-  clock_offset: ClockOffset? = 0,
+  clock_offset: ClockOffset?,
 ) -> Sweep {
   claim result.readings == revolution.readings and result.clock_offset == clock_offset
 

@@ -26,6 +26,10 @@ fn rolling(left: i32, right: i32, end: Micros = 35_900) -> WheelLog {
   log
 }
 
+fn shared_clock_sweep(readings: Revolution, log: WheelLog, settings: Settings) -> Sweep {
+  make_sweep(readings, log, settings, 0)
+}
+
 const robot = Settings(1.0, 200.0)
 
 // With these wheels, each tick in opposite directions turns the robot by a degree.
@@ -34,7 +38,7 @@ const spinner = Settings(pi / 1.8, 200.0)
 fn Point.is_at(self, x: F64, y: F64) -> Bool { (@x - x).hypot(@y - y) < 1e-6 }
 
 test "a parked robot's points stay where they were reported" {
-  sweep = make_sweep(revolution(_ => 1000), rolling(0, 0), robot)
+  sweep = shared_clock_sweep(revolution(_ => 1000), rolling(0, 0), robot)
   expect sweep.correction == :corrected and sweep.blind.is_empty()
   expect sweep.start_time == 0 and sweep.end_time == 35_900
   expect sweep.points[90].is_at(0.0, 1000.0)
@@ -42,21 +46,21 @@ test "a parked robot's points stay where they were reported" {
 }
 
 test "a wall that the robot drove toward is nearer at the end" {
-  sweep = make_sweep(revolution(_ => 1000), rolling(100, 100), robot)
+  sweep = shared_clock_sweep(revolution(_ => 1000), rolling(100, 100), robot)
   expect sweep.points[0].is_at(900.0, 0.0) and sweep.points[0].distance.is_near(900.0, 1e-6)
   expect sweep.points[359].distance.is_near(1000.0, 1e-6)
 }
 
 test "turning with the sensor overlaps the sweep, and turning against it leaves a blind sector" {
-  along = make_sweep(revolution(_ => 1000), rolling(-20, 20), spinner)
+  along = shared_clock_sweep(revolution(_ => 1000), rolling(-20, 20), spinner)
   expect along.points[0].angle == 34_000 and along.blind.is_empty()
 
-  against = make_sweep(revolution(_ => 1000), rolling(20, -20), spinner)
+  against = shared_clock_sweep(revolution(_ => 1000), rolling(20, -20), spinner)
   expect against.blind == [Sector { first: 0, last: 2000 }, Sector { first: 35_900, last: 35_999 }]
 }
 
 test "wheel data that ends early leaves the whole sweep as it was reported" {
-  sweep = make_sweep(revolution(_ => 1000), rolling(100, 100, end: 35_899), robot)
+  sweep = shared_clock_sweep(revolution(_ => 1000), rolling(100, 100, end: 35_899), robot)
   expect sweep.correction == :uncorrected(:wheels_end_early)
   expect sweep.points[0].is_at(1000.0, 0.0)
 }
@@ -66,7 +70,7 @@ test "each reading counts as taken at its own time plus the offset" {
   var log = rolling(0, 0, end: 10_000)
   log.add(WheelSample { time: 45_900, left: 100, right: 100 })
 
-  sweep = make_sweep(revolution(_ => 1000), log, robot, clock_offset: 10_000)
+  sweep = make_sweep(revolution(_ => 1000), log, robot, 10_000)
   expect sweep.correction == :corrected and sweep.points[0].is_at(900.0, 0.0)
   expect sweep.clock_offset == 10_000 and sweep.start_time == 0 and sweep.end_time == 35_900
 }
@@ -85,18 +89,19 @@ test "with no offset the clock is unknown, whatever the wheel data is like" {
 
 test "a missing echo is a reading with no point, in a blind sector that turns with the rest" {
   gappy = revolution(degree => if degree == 90 { none } else { 1000 })
-  uncorrected = make_sweep(gappy, WheelLog.new(), robot)
+  uncorrected = shared_clock_sweep(gappy, WheelLog.new(), robot)
   expect uncorrected.readings.size == 360 and uncorrected.points.size == 359
   expect uncorrected.points[90].reading == 91
   expect uncorrected.blind == [Sector { first: 8900, last: 9100 }]
 
   // 270 and 268 of the 359 steps of a 20 degree turn were still to come.
-  expect make_sweep(gappy, rolling(-20, 20), spinner).blind == [Sector { first: 7396, last: 7607 }]
+  expect shared_clock_sweep(gappy, rolling(-20, 20), spinner).blind
+    == [Sector { first: 7396, last: 7607 }]
 }
 
 test "a black post is in a blind sector, however far along the beam it stood" {
   gappy = revolution(degree => if degree == 90 { none } else { 3000 })
-  sweep = make_sweep(gappy, rolling(150, 150), robot)
+  sweep = shared_clock_sweep(gappy, rolling(150, 150), robot)
   driven_since = 150.0 * 269.0 / 359.0
   range = each(170.0, 500.0, 2900.0, 60_000.0)
   expect sweep.is_blind(to_bearing(range.atan2(-driven_since)))
@@ -107,13 +112,14 @@ test "a black post that the robot has driven past is in a blind sector" {
   // The beam went 20 degrees left of ahead, and the robot then drove on 283 mm. A post that's 50 mm
   // or 480 mm along the beam ends up 237 mm or 235 mm away, which is further than `min_range`.
   gappy = revolution(degree => if degree == 20 { none } else { 3000 })
-  sweep = make_sweep(gappy, rolling(300, 300), Settings { ..robot, max_wheel_speed: 10_000.0 })
+  sweep =
+    shared_clock_sweep(gappy, rolling(300, 300), Settings { ..robot, max_wheel_speed: 10_000.0 })
   expect sweep.is_blind(each(17_586, 4438))
   expect not sweep.is_blind(9000) and not sweep.is_blind(27_000)
 }
 
 test "an uncorrected point has exactly its reading's distance and angle" {
-  sweep = make_sweep(revolution(degree => 1000 + degree), WheelLog.new(), robot)
+  sweep = shared_clock_sweep(revolution(degree => 1000 + degree), WheelLog.new(), robot)
   expect sweep.points.map(point => (Int(point.angle), point.distance))
     == List.filled_by(360, degree => (degree * 100, F64(1000 + degree)))
 
@@ -134,7 +140,7 @@ test "whatever swallowed a beam is never in an open direction" (
 ) {
   settings = Settings { ..robot, min_range: F64(min_range) }
   gappy = revolution(degree => if degree == missing { none } else { 3000 })
-  sweep = make_sweep(gappy, rolling(left, right), settings)
+  sweep = shared_clock_sweep(gappy, rolling(left, right), settings)
   expect sweep.correction == :corrected
 
   // Where the robot ended up, and where the obstacle is, from where the beam was fired.
@@ -179,7 +185,7 @@ test "whatever lost readings would have shown is never in an open direction" (
   }
 
   gappy = splitter.finish() else panic("there are readings")
-  sweep = make_sweep(gappy, rolling(travel, travel), settings)
+  sweep = shared_clock_sweep(gappy, rolling(travel, travel), settings)
   expect sweep.correction == :corrected
   if lost_degrees.size * 100 < settings.max_angle_gap { return }
 
@@ -198,5 +204,5 @@ test "whatever lost readings would have shown is never in an open direction" (
 
 test "driving fast doesn't blind a sweep that has every echo" {
   settings = Settings { ..robot, max_wheel_speed: 30_000.0, min_range: each(1.0, 200.0) }
-  expect make_sweep(revolution(_ => 3000), rolling(500, 500), settings).blind.is_empty()
+  expect shared_clock_sweep(revolution(_ => 3000), rolling(500, 500), settings).blind.is_empty()
 }

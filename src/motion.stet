@@ -13,7 +13,7 @@ pub fn sensor_poses(
   revolution: Revolution,
   samples: [WheelSample],
   settings: Settings,
-  offset: ClockOffset = 0,
+  offset: ClockOffset,
 ) -> List<Pose> {
   proved require samples.size > 0 and is_in_order(samples)
   proved require samples[0].time <= revolution.start_time() + offset

@@ -13,7 +13,7 @@ fn poses_at(times: [Int], samples: [(Int, i32, i32)], settings: Settings = robot
 
   revolution = splitter.finish() else panic("there are readings")
   log = samples.map(((time, left, right)) => WheelSample { time, left, right })
-  sensor_poses(revolution, log, settings)
+  sensor_poses(revolution, log, settings, 0)
 }
 
 fn Pose.is_at(self, x: F64, y: F64, degrees: F64) -> Bool {
