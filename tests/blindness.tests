@@ -2,16 +2,15 @@
 // degrees and 250 microseconds, and the wheels roll steadily. Angles are in hundredths of a degree.
 
 import random
-import ../sweeps { Builder }
 import ../src/readings { Reading }
 import ../src/sectors { Sector }
 import ../src/settings { Settings }
 import ../src/sweep { Sweep }
-import ../src/wire { Fields }
-import ./rig { ask, scan, steady }
+import ../src/wheels { WheelSample }
+import ./helpers { ask, robot, scan, steady }
 
 data Scene {
-  settings: Settings = Settings(1.0, 200.0),
+  settings: Settings = robot,
   // How many millimeters each wheel rolls in 100 ms.
   left: Int,
   right: Int,
@@ -21,26 +20,17 @@ data Scene {
   edge: Int = 400,
 }
 
-fn Scene.scan(self) -> Sweep {
-  var builder = Builder(@settings)
-  for n in 0..25 {
-    var distances = [u16(0); 16]
-    for i in 0..16 {
-      shot = 16 * n + i
-      distances[i] = if @missing_echo == shot { 0 } else if shot < @edge { 3000 } else { 1000 }
-    }
+fn Scene.sweep(self) -> Sweep {
+  wheels = [
+    WheelSample { time: 0, left: 0, right: 0 },
+    WheelSample { time: 100_000, left: i32(@left), right: i32(@right) },
+  ]
 
-    (first_angle, last_angle) = (u16(1440 * n), u16(1440 * n + 1350))
-    fields = Fields { time: u64(4000 * n), interval: 250, first_angle, last_angle, distances }
-    if @lost_packet != n { builder.push_bytes(fields.bytes()) }
-  }
+  scan(wheels, angle => @distance_of(angle / 90), @lost_packet, @settings)
+}
 
-  builder.push_wheels(0, 0, 0)
-  builder.push_wheels(100_000, i32(@left), i32(@right))
-  builder.flush()
-  [sweep] = builder.take_sweeps() else panic("there's one sweep")
-  expect sweep.correction == :corrected
-  sweep
+fn Scene.distance_of(self, reading: Int) -> u16 {
+  if @missing_echo == reading { 0 } else if reading < @edge { 3000 } else { 1000 }
 }
 
 fn hundredths(radians: F64) -> Int {
@@ -103,7 +93,7 @@ test "only a missing echo, a lost packet, the zero mark or an edge makes anythin
     (travel, turn) = (rng.below(801) - 400, rng.below(101) - 50)
     scene = Scene {
       settings: Settings {
-        ..Settings(1.0, 200.0),
+        ..robot,
         sensor_heading: rng.below(36_000),
         min_range: F64(1 + rng.below(250)),
         max_angle_gap: 200 + rng.below(200),
@@ -115,7 +105,7 @@ test "only a missing echo, a lost packet, the zero mark or an edge makes anythin
       edge: rng.below(800),
     }
 
-    sweep = scene.scan()
+    sweep = scene.sweep()
     excuses = scene.excuses(sweep)
     for sector in sweep.blind {
       for angle in sector.first..=sector.last by 10 { expect is_in(excuses, angle) }
@@ -125,9 +115,9 @@ test "only a missing echo, a lost packet, the zero mark or an edge makes anythin
 
 test "a lost packet is blind if its neighbors are too far apart close to the robot" {
   // They point 15.3 degrees apart, and the robot drove 8.5 mm between them.
-  settings = Settings { ..Settings(1.0, 200.0), max_angle_gap: 1600 }
-  expect Scene { settings, left: 0, right: 0, lost_packet: 6 }.scan().blind.is_empty()
-  expect Scene { settings, left: -200, right: -200, lost_packet: 6 }.scan().blind
+  settings = Settings { ..robot, max_angle_gap: 1600 }
+  expect Scene { settings, left: 0, right: 0, lost_packet: 6 }.sweep().blind.is_empty()
+  expect Scene { settings, left: -200, right: -200, lost_packet: 6 }.sweep().blind
     == [Sector { first: 3624, last: 10_080 }]
 }
 

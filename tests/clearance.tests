@@ -1,10 +1,10 @@
-// Asks a sweep how far the way is clear. The sweep is 25 packets, with a reading every 0.9 degrees.
+// Asks a sweep of the usual sensor how far the way is clear.
 
 import random
-import ../sweeps { Builder }
 import ../src/settings { Settings }
 import ../src/sweep { Clearance, Sweep }
-import ../src/wire { Fields }
+import ../src/wheels { WheelSample }
+import ./helpers { ask, robot, scan, steady }
 
 const lowest = Int.min_value()
 const highest = Int.max_value()
@@ -16,50 +16,11 @@ table room(angle: Int) -> u16 {
   else   => 2000
 }
 
-// How many ticks each wheel rolls between samples, or none if no samples are pushed.
-type Wheels = (i8, i8)?
+const parked = steady(0, 0)
+const forward = steady(10, 10)
 
-const parked: Wheels = (0, 0)
-const forward: Wheels = (10, 10)
-
-const robot = Settings(1.0, 200.0)
-
-fn scan(
-  wheels: Wheels,
-  distance_at: fn(Int) -> u16,
-  lost_packet: Int? = none,
-  settings: Settings = robot,
-) -> Sweep {
-  var builder = Builder(settings)
-  for n in 0..25 {
-    var distances = [u16(0); 16]
-    for i in 0..16 { distances[i] = distance_at(1440 * n + 90 * i) }
-
-    (first_angle, last_angle) = (u16(1440 * n), u16(1440 * n + 1350))
-    fields = Fields { time: u64(4000 * n), interval: 250, first_angle, last_angle, distances }
-    if lost_packet != n { builder.push_bytes(fields.bytes()) }
-  }
-
-  if wheels is some((left, right)) {
-    for n in 0..=10 {
-      builder.push_wheels(10_000 * n, i32(n * left), i32(n * right))
-    }
-  }
-
-  builder.flush()
-  [sweep] = builder.take_sweeps() else panic("there's one sweep")
-  expect (sweep.correction == :corrected) == (wheels is not none)
-  sweep
-}
-
-// A parked robot's sweep has the same answers as an uncorrected one.
-fn still_wheels() -> Wheels { each(parked, none) }
-
-// The answer, to the nearest 0.01 mm.
-fn ask(sweep: Sweep, direction: Int, spread: Int) -> Clearance {
-  :clear_to(distance) = sweep.clearance(direction, spread) else return :unknown
-  :clear_to((distance * 100.0).round() / 100.0)
-}
+// A parked robot's sweep has the same answers as an uncorrected one, which has no samples.
+fn still_wheels() -> List<WheelSample> { each(parked, []) }
 
 test "the edges of a range count" {
   sweep = scan(still_wheels(), room)
@@ -105,12 +66,12 @@ test "a corrected sweep answers from its final position" {
 }
 
 // A black post at this angle swallows the beam.
-fn scan_with_post(wheels: Wheels, post: Int) -> Sweep {
+fn scan_with_post(wheels: [WheelSample], post: Int) -> Sweep {
   scan(wheels, angle => if angle == post { 0 } else { room(angle) })
 }
 
 test "a missing echo makes a range unknown, though there are points on both sides of it" {
-  sweep = scan_with_post(each(parked, forward, none), each(0, 450, 35_910))
+  sweep = scan_with_post(each(parked, forward, []), each(0, 450, 35_910))
   expect ask(sweep, 0, each(1500, 18_000, highest)) == :unknown
   expect ask(sweep, 18_000, 1500) is :clear_to(_)
 }
@@ -129,21 +90,22 @@ test "a lost packet makes a range unknown, though the rest of it has points" {
 }
 
 test "a range is unknown if the robot turned so that no beam went there" {
-  expect ask(scan((2, -2), room), 0, 1500) == :unknown
-  expect ask(scan((-2, 2), room), 0, 1500) is :clear_to(_)
+  expect ask(scan(steady(2, -2), room), 0, 1500) == :unknown
+  expect ask(scan(steady(-2, 2), room), 0, 1500) is :clear_to(_)
 }
 
 test "reversing at 2.7 meters a second blinds nothing but a missing echo" {
   post: Int? = each(none, 18_000)
-  sweep = scan((-27, -27), angle => if post == angle { 0 } else { 2000 })
+  sweep = scan(steady(-27, -27), angle => if post == angle { 0 } else { 2000 })
   expect sweep.blind.is_empty() == (post is none)
   expect ask(sweep, 0, 1500) == :clear_to(2000.0) and ask(sweep, 9000, 1500) == :clear_to(1944.64)
   expect (ask(sweep, 18_000, 0) == :unknown) == (post is not none)
 }
 
 test "no steady speed blinds a sweep that has every echo" {
-  (ticks, min_range) = (i8(each(-30..=30)), each(50.0, 120.0, 200.0))
-  expect scan((ticks, ticks), _ => 2000, settings: Settings { ..robot, min_range }).blind.is_empty()
+  (ticks, min_range) = (each(-30..=30), each(50.0, 120.0, 200.0))
+  expect scan(steady(ticks, ticks), _ => 2000, settings: Settings { ..robot, min_range }).blind
+    .is_empty()
 }
 
 // Walks through the range one direction at a time, with no arithmetic on how far apart angles are.
@@ -180,7 +142,7 @@ test "any question gets the slow model's answer" (
 ) {
   var rng = random.new(seed)
   sweep = scan(
-    wheels.map(((left, right)) => (i8(left), i8(right))),
+    if wheels is some((left, right)) { steady(left, right) } else { [] },
     angle => if missing == angle / 90 { 0 } else { u16(1 + rng.below(65_534)) },
     lost_packet,
   )

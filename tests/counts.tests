@@ -3,7 +3,7 @@
 import ../sweeps { Builder }
 import ../src/settings { Settings }
 import ../src/wheels { Uncovered }
-import ./rig { first_point, only_sweep, push_revolution, push_samples, robot, samples, scan }
+import ./helpers { first_point, only_sweep, push_revolution, push_samples, robot, samples, scan }
 
 test "32-bit counts may wrap to negative" {
   start = each(0, 2_147_483_600)

@@ -5,7 +5,7 @@ import ../src/sectors { Sector }
 import ../src/settings { Settings }
 import ../src/sweep { Correction }
 import ../src/wire { Fields }
-import ./rig { ask, first_point, packet, robot, samples, scan, steady }
+import ./helpers { ask, first_point, own_clock, packet, robot, samples, scan, steady }
 
 // The robot in the README's example, but with a shared clock.
 const example = Settings { ..Settings(0.05, 250.0), sensor_forward: 80.0, min_range: 120.0 }
@@ -51,8 +51,6 @@ test "an angle that steps back across zero gives an extra sweep that's almost al
   expect sweeps.map(sweep => (sweep.readings.size, sweep.blind))
     == [(399, []), (2, [Sector { first: 0, last: 35_990 }]), (399, [])]
 }
-
-const own_clock = Settings { ..robot, sensor_has_own_clock: true, fixed_delay: 1000 }
 
 // Returns the labels of a parked robot's 20 sweeps. The two functions are given a packet's number.
 fn labels_of_500_packets(

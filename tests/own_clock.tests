@@ -4,21 +4,18 @@
 import ../sweeps { Builder }
 import ../src/settings { Settings }
 import ../src/sweep { Correction, Sweep }
-import ../src/wire { Fields }
+import ./helpers { own_clock }
 
-const robot = Settings { ..Settings(1.0, 200.0), sensor_has_own_clock: true, fixed_delay: 1000 }
 const usual_offset = -65_000_000
 
 fn usual_start(n: Int) -> Int { 70_000_000 + 4000 * n }
 fn due(n: Int) -> Int { 5_004_750 + 4000 * n }
 
-fn packet(n: Int, start: Int) -> List<u8> {
-  (first_angle, last_angle) = (u16(1440 * n % 36_000), u16((1440 * n + 1350) % 36_000))
-  Fields { time: u64(start), interval: 250, first_angle, last_angle }.bytes()
-}
+// Every distance is 1,000 mm.
+fn packet(n: Int, start: Int) -> List<u8> { helpers.packet(n, start, 1000).bytes() }
 
 // A builder, and the wheels that report to it every 10 ms.
-data Rig { builder: Builder = Builder(robot), next_sample: Int = 4_990_000 }
+data Rig { builder: Builder = Builder(own_clock), next_sample: Int = 4_990_000 }
 
 fn Rig.roll_until(edit self, time: Int) {
   while @next_sample <= time {
@@ -220,7 +217,7 @@ test "after the wheels' clock restarts, correction resumes in `max_lag` and half
 }
 
 test "wheel samples correct nothing until arrival times have run on from a restart for `max_lag`" {
-  var rig = Rig { builder: Builder(Settings { ..robot, clock_window: 100_000 }) }
+  var rig = Rig { builder: Builder(Settings { ..own_clock, clock_window: 100_000 }) }
   rig.builder.push_bytes_at([], 9_000_000)
   rig.spin(0, 100, usual_start)
   late = Outcome { ..corrected(1)[0], correction: :uncorrected(:wheels_start_late), x: 1000.0 }

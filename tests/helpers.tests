@@ -7,6 +7,7 @@ import ../src/wheels { WheelSample }
 import ../src/wire { Fields }
 
 pub const robot = Settings(1.0, 200.0)
+pub const own_clock = Settings { ..robot, sensor_has_own_clock: true, fixed_delay: 1000 }
 
 // The nth packet of the usual sensor, which takes a reading every 0.9 degrees and 250 microseconds.
 // So a packet takes 4 ms, and a revolution is exactly 25 of them.
