@@ -1,35 +1,11 @@
+// Follows readings through a builder: where sweeps end, how long they wait, and what's kept.
+
 import ./src/sweep { Correction }
-import ./src/wire { Fields }
-
-const robot = Settings(1.0, 200.0)
-
-// The nth packet of a sensor that turns a degree every 250 microseconds. A revolution takes 90 ms
-// and 22.5 packets, so packet 22 straddles zero.
-fn packet(n: Int) -> List<u8> {
-  Fields {
-    time: u64(n * 4000),
-    interval: 250,
-    first_angle: u16(n * 1600 % 36_000),
-    last_angle: u16((n * 1600 + 1500) % 36_000),
-  }.bytes()
-}
-
-fn Builder.spin(edit self, from: Int, to: Int) {
-  for n in from..to { @push_bytes(packet(n)) }
-}
-
-// Pushes a parked robot's wheels every 10 ms.
-fn Builder.park(edit self, from_ms: Int, to_ms: Int) {
-  for ms in from_ms..=to_ms by 10 { @push_wheels(ms * 1000, 0, 0) }
-}
-
-fn Builder.take_labels(edit self) -> List<Correction> {
-  @take_sweeps().map(sweep => sweep.correction)
-}
+import ./tests/helpers { drive, robot, spin, take_labels, uneven_packet }
 
 test "a packet that straddles zero is shared between two sweeps" {
   var builder = Builder(robot)
-  builder.spin(0, 23)
+  spin(edit builder, 0, 92)
   builder.flush()
   [first, second] = builder.take_sweeps() else panic("there are two sweeps")
   expect first.readings.size == 360 and first.readings[359].angle == 35_900
@@ -41,80 +17,82 @@ test "a packet that straddles zero is shared between two sweeps" {
 
 test "a sweep ends if zero went by while packets were lost, though the angle is higher" {
   var builder = Builder(robot)
-  builder.spin(0, 2)
-  builder.spin(10, 11)
-  builder.spin(35, 36)
+  spin(edit builder, 0, 8)
+  spin(edit builder, 40, 44)
+  spin(edit builder, 140, 144)
   builder.flush()
   expect builder.take_sweeps().map(sweep => sweep.readings.size) == [48, 16]
 }
 
 test "a sweep waits until the wheels have caught up with it" {
   var builder = Builder(robot)
-  builder.spin(0, 30)
-  builder.park(0, 80)
-  expect builder.take_labels().is_empty()
+  spin(edit builder, 0, 120)
+  drive(edit builder, 0, 80, speed: 0)
+  expect take_labels(edit builder).is_empty()
   builder.push_wheels(89_750, 0, 0)
-  expect builder.take_labels() == [:corrected]
+  expect take_labels(edit builder) == [:corrected]
 }
 
 test "the wheels may come first" {
   var builder = Builder(robot)
-  builder.park(0, 340)
-  builder.spin(0, 23)
-  expect builder.take_labels() == [:corrected]
+  drive(edit builder, 0, 340, speed: 0)
+  spin(edit builder, 0, 92)
+  expect take_labels(edit builder) == [:corrected]
 }
 
 test "a sweep comes out uncorrected once the wheels are too far behind" {
   var builder = Builder(robot)
-  builder.park(0, 50)
-  builder.spin(0, 85)  // The last reading is exactly 250 ms after the first sweep's.
-  expect builder.take_labels().is_empty()
-  builder.spin(85, 86)
-  expect builder.take_labels() == [:uncorrected(:wheels_end_early)]
+  drive(edit builder, 0, 50, speed: 0)
+
+  // The last reading is exactly 250 ms after the first sweep's.
+  spin(edit builder, 0, 340)
+  expect take_labels(edit builder).is_empty()
+  spin(edit builder, 340, 344)
+  expect take_labels(edit builder) == [:uncorrected(:wheels_end_early)]
 }
 
 test "a hole in the wheel data spoils just the sweeps that it overlaps" {
   var builder = Builder(robot)
-  builder.park(0, 100)
-  builder.park(210, 400)
-  builder.spin(0, 91)
-  expect builder.take_labels()
+  drive(edit builder, 0, 100, speed: 0)
+  drive(edit builder, 210, 400, speed: 0)
+  spin(edit builder, 0, 364)
+  expect take_labels(edit builder)
     == [:corrected, :uncorrected(:wheel_gap), :uncorrected(:wheel_gap), :corrected]
 }
 
 test "wheel samples from before the sensor's clock went back aren't used" {
   var builder = Builder(robot)
-  builder.park(0, 200)
-  builder.spin(0, 30)
-  builder.spin(0, 23)
+  drive(edit builder, 0, 200, speed: 0)
+  spin(edit builder, 0, 120)
+  spin(edit builder, 0, 92)
   builder.flush()
   late = Correction.uncorrected(:wheels_start_late)
-  expect builder.take_labels() == [:corrected, :corrected, late, late]
+  expect take_labels(edit builder) == [:corrected, :corrected, late, late]
 }
 
 test "sweeps are corrected again after both clocks restart" {
   var builder = Builder(robot)
-  builder.park(4000, 4050)
-  builder.spin(1000, 1020)
-  builder.park(0, 0)
-  expect builder.take_labels() == [:corrected, :uncorrected(:wheels_end_early)]
+  drive(edit builder, 4000, 4050, speed: 0)
+  spin(edit builder, 4000, 4080)
+  drive(edit builder, 0, 0, speed: 0)
+  expect take_labels(edit builder) == [:corrected, :uncorrected(:wheels_end_early)]
 
   // The fourth sweep is the first to begin after both streams have run for `max_lag`.
   for ms in 0..380 by 20 {
-    builder.spin(ms / 4, ms / 4 + 5)
-    builder.park(ms + 10, ms + 20)
+    spin(edit builder, ms, ms + 20)
+    drive(edit builder, ms + 10, ms + 20, speed: 0)
   }
 
   late = Correction.uncorrected(:wheels_start_late)
-  expect builder.take_labels() == [late, late, late, :corrected]
+  expect take_labels(edit builder) == [late, late, late, :corrected]
 }
 
 test "one wild wheel time doesn't shut out the good ones after it" {
   var builder = Builder(robot)
   builder.push_wheels(1 << 62, 0, 0)
-  builder.park(0, 260)
-  builder.spin(0, 23)
-  expect builder.take_labels() == [:corrected]
+  drive(edit builder, 0, 260, speed: 0)
+  spin(edit builder, 0, 92)
+  expect take_labels(edit builder) == [:corrected]
 }
 
 test "a bad wheel time is refused" {
@@ -126,34 +104,34 @@ test "a bad wheel time is refused" {
 
 test "nothing piles up while only one of the two streams is arriving" {
   var builder = Builder(robot)
-  builder.spin(0, 500)
+  spin(edit builder, 0, 2000)
   expect builder.waiting.size <= 3
-  builder.park(0, 60_000)
+  drive(edit builder, 0, 60_000, speed: 0)
   expect builder.wheels.samples.size == 126
 }
 
 test "the sweep that a quiet sensor left open is corrected, however late the flush" {
   var builder = Builder(robot)
-  builder.spin(0, 22)
-  builder.park(0, 2000)
+  spin(edit builder, 0, 88)
+  drive(edit builder, 0, 2000, speed: 0)
   builder.flush()
-  expect builder.take_labels() == [:corrected]
+  expect take_labels(edit builder) == [:corrected]
 }
 
 test "a quiet sensor's sweep ends just before its first wheel sample would be forgotten" {
   var builder = Builder(robot)
-  builder.spin(0, 22)
-  builder.park(0, 1250)
-  expect builder.take_labels().is_empty()
-  builder.park(1260, 1260)
-  expect builder.take_labels() == [:corrected]
+  spin(edit builder, 0, 88)
+  drive(edit builder, 0, 1250, speed: 0)
+  expect take_labels(edit builder).is_empty()
+  drive(edit builder, 1260, 1260, speed: 0)
+  expect take_labels(edit builder) == [:corrected]
 }
 
 test "wheels that are too far ahead to be of use don't cut revolutions short" {
   var builder = Builder(robot)
   for ms in 0..3000 by 20 {
-    builder.park(ms + 5000, ms + 5010)
-    builder.spin(ms / 4, ms / 4 + 5)
+    drive(edit builder, ms + 5000, ms + 5010, speed: 0)
+    spin(edit builder, ms, ms + 20)
   }
 
   expect builder.take_sweeps().map(sweep => sweep.readings.size) == List.filled(33, 360)
@@ -161,9 +139,9 @@ test "wheels that are too far ahead to be of use don't cut revolutions short" {
 
 test "a flush keeps the packet that's half received" {
   var builder = Builder(robot)
-  builder.push_bytes(packet(0)[..30])
+  builder.push_bytes(uneven_packet(0).bytes()[..30])
   builder.flush()
-  builder.push_bytes(packet(0)[30..])
+  builder.push_bytes(uneven_packet(0).bytes()[30..])
   builder.flush()
   expect builder.take_sweeps().map(sweep => sweep.readings.size) == [16]
 }

@@ -1,8 +1,8 @@
-// What the tests of a whole builder share: a robot, its sensor and its wheels.
+// What the tests of a whole builder share: a robot, two sensors and the wheels.
 
 import ../sweeps { Builder }
 import ../src/settings { Settings }
-import ../src/sweep { Clearance, Sweep }
+import ../src/sweep { Clearance, Correction, Sweep }
 import ../src/wheels { WheelSample }
 import ../src/wire { Fields }
 
@@ -34,7 +34,31 @@ pub fn push_revolution(
   }
 }
 
-// A sample every 10 ms through that revolution. `counts_at` is given each sample's number.
+// The packet that an uneven sensor begins at this time. It turns a degree every 250 microseconds,
+// so a revolution takes 90 ms and 22.5 packets, and the packet at 88 ms straddles zero.
+pub fn uneven_packet(ms: Int, distance: u16 = 1000) -> Fields {
+  Fields {
+    time: u64(ms * 1000),
+    interval: 250,
+    first_angle: u16(ms * 400 % 36_000),
+    last_angle: u16((ms * 400 + 1500) % 36_000),
+    distances: [distance; 16],
+  }
+}
+
+// Pushes the uneven sensor's packets, one every 4 ms, up to but not including `to_ms`.
+pub fn spin(edit builder: Builder, from_ms: Int, to_ms: Int, distance: u16 = 1000) {
+  for ms in from_ms..to_ms by 4 { builder.push_bytes(uneven_packet(ms, distance).bytes()) }
+}
+
+// Pushes the wheels every 10 ms, up to and including `to_ms`. The speed is in meters a second.
+pub fn drive(edit builder: Builder, from_ms: Int, to_ms: Int, speed: Int) {
+  for ms in from_ms..=to_ms by 10 {
+    builder.push_wheels(ms * 1000, i32(ms * speed), i32(ms * speed))
+  }
+}
+
+// A sample every 10 ms for the usual sensor's first revolution. `counts_at` is given its number.
 pub fn samples(counts_at: fn(Int) -> (Int, Int)) -> List<WheelSample> {
   List.filled_by(11, n => {
     (left, right) = counts_at(n)
@@ -47,6 +71,10 @@ pub fn steady(left: Int, right: Int) -> List<WheelSample> { samples(n => (n * le
 
 pub fn push_samples(edit builder: Builder, wheels: [WheelSample]) {
   for sample in wheels { builder.push_wheels(sample.time, sample.left, sample.right) }
+}
+
+pub fn take_labels(edit builder: Builder) -> List<Correction> {
+  builder.take_sweeps().map(sweep => sweep.correction)
 }
 
 pub fn only_sweep(edit builder: Builder) -> Sweep {

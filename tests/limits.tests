@@ -5,7 +5,9 @@ import ../src/sectors { Sector }
 import ../src/settings { Settings }
 import ../src/sweep { Correction }
 import ../src/wire { Fields }
-import ./helpers { ask, first_point, own_clock, packet, robot, samples, scan, steady }
+import ./helpers {
+  ask, drive, first_point, own_clock, packet, robot, samples, scan, steady, take_labels,
+}
 
 // The robot in the README's example, but with a shared clock.
 const example = Settings { ..Settings(0.05, 250.0), sensor_forward: 80.0, min_range: 120.0 }
@@ -43,7 +45,7 @@ test "an angle that steps back across zero gives an extra sweep that's almost al
     builder.push_bytes(fields.bytes())
   }
 
-  for time in 0..=200_000 by 10_000 { builder.push_wheels(time, 0, 0) }
+  drive(edit builder, 0, 200, speed: 0)
   builder.flush()
 
   sweeps = builder.take_sweeps()
@@ -69,7 +71,7 @@ fn labels_of_500_packets(
   }
 
   builder.flush()
-  builder.take_sweeps().map(sweep => sweep.correction)
+  take_labels(edit builder)
 }
 
 fn corrected(count: Size) -> List<Correction> { List.filled(count, Correction.corrected) }

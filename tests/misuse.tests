@@ -5,6 +5,7 @@ import ../src/readings { Angle }
 import ../src/settings { Settings }
 import ../src/sweep { Sweep }
 import ../src/wire { Fields }
+import ./helpers { only_sweep }
 
 // Times are close together, so that packets and wheel samples often overlap.
 type Millisecond = Int where 0 <= it <= 200
@@ -62,9 +63,8 @@ test "the fastest turn that any settings allow is still worked out" {
   var builder = Builder(settings)
   for time in 0..=15_000 { builder.push_wheels(time, i32(-time), i32(time)) }
   builder.push_bytes(Fields { interval: 1000 }.bytes())
-  builder.flush()
 
-  [sweep] = builder.take_sweeps() else panic("there's one sweep")
+  sweep = only_sweep(edit builder)
   expect sweep.correction == :corrected
   expect_usable(sweep)
 }

@@ -1,28 +1,8 @@
 // Restarts the clock under a builder, and checks that its two sides are never mixed.
 
 import ../sweeps { Builder }
-import ../src/settings { Settings }
 import ../src/sweep { Correction, Sweep }
-import ../src/wire { Fields }
-
-const robot = Settings(1.0, 200.0)
-
-// Pushes a packet every 4 ms, from a sensor that turns once in 90 ms.
-fn scan(edit builder: Builder, from_ms: Int, to_ms: Int, distance: u16 = 1000) {
-  for ms in from_ms..to_ms by 4 {
-    (first_angle, last_angle) = (u16(ms * 400 % 36_000), u16((ms * 400 + 1500) % 36_000))
-    distances = [distance; 16]
-    fields = Fields { time: u64(ms * 1000), interval: 250, first_angle, last_angle, distances }
-    builder.push_bytes(fields.bytes())
-  }
-}
-
-// Pushes the wheels every 10 ms. The speed is in meters a second.
-fn drive(edit builder: Builder, from_ms: Int, to_ms: Int, speed: Int) {
-  for ms in from_ms..=to_ms by 10 {
-    builder.push_wheels(ms * 1000, i32(ms * speed), i32(ms * speed))
-  }
-}
+import ./helpers { drive, robot, spin }
 
 // Returns each sweep's start in milliseconds, its label, and the distance of its first point.
 fn outcome(edit builder: Builder) -> List<(Int, Correction, F64)> {
@@ -34,16 +14,16 @@ fn outcome(edit builder: Builder) -> List<(Int, Correction, F64)> {
 test "a sweep that's open when the wheels restart is settled with the samples from before" {
   var builder = Builder(robot)
   drive(edit builder, 500, 540, speed: 0)
-  scan(edit builder, 500, 540)
+  spin(edit builder, 500, 540)
   drive(edit builder, 0, 810, speed: 1)
-  scan(edit builder, 800, 808)
+  spin(edit builder, 800, 808)
   expect outcome(edit builder) == [(500, :corrected, 1000.0), (800, :corrected, 994.0)]
 }
 
 test "samples from after a restart don't make up for those that were missing before it" {
   var builder = Builder(robot)
   drive(edit builder, 500, 530, speed: 0)
-  scan(edit builder, 500, 540)
+  spin(edit builder, 500, 540)
   drive(edit builder, 0, 800, speed: 1)
   expect outcome(edit builder) == [(500, :uncorrected(:wheels_end_early), 1000.0)]
 }
@@ -51,8 +31,8 @@ test "samples from after a restart don't make up for those that were missing bef
 test "the wheels' restart is noticed though their earlier samples have been forgotten" {
   var builder = Builder(robot)
   drive(edit builder, 5000, 5000, speed: 0)
-  scan(edit builder, 5000, 5004)
-  scan(edit builder, 500, 540)
+  spin(edit builder, 5000, 5004)
+  spin(edit builder, 500, 540)
   expect builder.push_wheels(5_000_000, 0, 0) fails :repeated
   drive(edit builder, 0, 800, speed: 1)
   expect outcome(edit builder)[1] == (500, :uncorrected(:wheels_start_late), 1000.0)
@@ -63,19 +43,19 @@ test "a packet that was on its way when the wheels restarted isn't corrected" {
   drive(edit builder, 500, 540, speed: 0)
   lag = each(0, 250)
   drive(edit builder, 0, lag, speed: 1)
-  scan(edit builder, 500, 540)
+  spin(edit builder, 500, 540)
   drive(edit builder, lag + 10, 810, speed: 1)
-  scan(edit builder, 800, 808)
+  spin(edit builder, 800, 808)
   expect outcome(edit builder)
     == [(500, :uncorrected(:wheels_start_late), 1000.0), (800, :corrected, 994.0)]
 }
 
 test "wheel samples that were on their way when the sensor restarted correct nothing" {
   var builder = Builder(robot)
-  scan(edit builder, 500, 540)
-  scan(edit builder, 0, 4)
+  spin(edit builder, 500, 540)
+  spin(edit builder, 0, 4)
   drive(edit builder, 350, 540, speed: 1)
-  scan(edit builder, 4, 540)
+  spin(edit builder, 4, 540)
   expect outcome(edit builder).all(((_, label, _)) => label is :uncorrected(_))
 }
 
@@ -83,20 +63,20 @@ test "a backlog of old packets that arrives just after the wheels restart isn't 
   var builder = Builder(robot)
   drive(edit builder, 0, 540, speed: 0)
   drive(edit builder, 0, 240, speed: 1)
-  scan(edit builder, 200, 240)
+  spin(edit builder, 200, 240)
   expect outcome(edit builder) == [(200, :uncorrected(:wheels_start_late), 1000.0)]
 }
 
 test "readings from between two quick restarts aren't corrected with samples from after them" {
   var builder = Builder(robot)
   drive(edit builder, 5000, 5040, speed: 0)
-  scan(edit builder, 5000, 5040)
+  spin(edit builder, 5000, 5040)
   drive(edit builder, 0, 100, speed: 0)
 
   // The sensor is 100 ms behind, so it shows the first restart after the wheels show the second.
   drive(edit builder, 0, 0, speed: 1)
   for ms in 0..100 by 20 {
-    scan(edit builder, ms, ms + 20)
+    spin(edit builder, ms, ms + 20)
     drive(edit builder, ms + 10, ms + 20, speed: 1)
   }
 
@@ -108,11 +88,11 @@ test "readings from between two quick restarts aren't corrected with samples fro
 test "a wild wheel time in mid-run costs only the sweeps that begin within `max_lag` of it" {
   var builder = Builder(robot)
   drive(edit builder, 4500, 4540, speed: 0)
-  scan(edit builder, 4500, 4540)
+  spin(edit builder, 4500, 4540)
   builder.push_wheels(1 << 62, 0, 0)
   for ms in 4540..4940 by 20 {
     drive(edit builder, ms + 10, ms + 20, speed: 0)
-    scan(edit builder, ms, ms + 20)
+    spin(edit builder, ms, ms + 20)
   }
 
   late = Correction.uncorrected(:wheels_start_late)
@@ -129,8 +109,18 @@ type Silence = Int where 0 <= it <= 1200
 // The old clock runs for longer than any lag, so the first time from the new one does go back.
 type Uptime = Int where 260 <= it <= 1000
 
-// The robot is parked 1000 mm from everything until the clock restarts. After that it drives at a
-// meter a second and reads 2000 mm, so a point shows which side it and its wheel samples came from.
+// In the tests below, the robot drives at n meters a second and reads 1000 + n mm in the nth boot,
+// counting from 0. So a point shows which boot it and its wheel samples came from.
+fn expect_one_boot(sweep: Sweep) {
+  first = sweep.readings[0]
+  expect sweep.readings.all(reading => reading.distance == first.distance)
+
+  distance = F64(first.distance else panic("every reading has an echo"))
+  driven = (distance - 1000.0) * F64(sweep.end_time - first.time) / 1000.0
+  reported_x = distance * (F64(first.angle) / 100.0).to_radians().cos()
+  expect sweep.points[0].x.is_near(reported_x - driven, 1e-6)
+}
+
 test "no sweep is corrected across a restart, however the streams lag or fall silent" (
   uptime: Uptime,
   lagging: Stream,
@@ -155,27 +145,20 @@ test "no sweep is corrected across a restart, however the streams lag or fall si
           last_wheel_ms = ms
         }
         :sensor => if ms % 4 == 0 and ms > 0 {
-          scan(edit builder, ms - 4, ms, if is_after { 2000 } else { 1000 })
+          spin(edit builder, ms - 4, ms, if is_after { 1001 } else { 1000 })
         }
       }
     }
   }
 
   corrected = builder.take_sweeps().filter(sweep => sweep.correction is :corrected)
-  for sweep in corrected {
-    (first, point) = (sweep.readings[0], sweep.points[0])
-    expect sweep.readings.all(reading => reading.distance == first.distance)
-
-    driven = if first.distance == 2000 { F64(sweep.end_time - first.time) / 1000.0 } else { 0.0 }
-    reported_x = F64(first.distance else 0) * (F64(first.angle) / 100.0).to_radians().cos()
-    expect point.x.is_near(reported_x - driven, 1e-6)
-  }
+  for sweep in corrected { expect_one_boot(sweep) }
 
   // Correction resumes within two sweeps of both streams being back and the wait being over. A
   // quiet stream that goes back starts a wait of its own.
   wait_ends = if silence < uptime { silence + 250 } else { max(silence, 250) }
 
-  resumed = corrected.first_where(sweep => sweep.readings[0].distance == 2000)
+  resumed = corrected.first_where(sweep => sweep.readings[0].distance == 1001)
   expect resumed is some(sweep) and sweep.start_time / 1000 <= wait_ends + lag + 180
 }
 
@@ -186,8 +169,6 @@ type Startup = Int where 0 <= it <= 250
 data Boot { length: Int, sensor_starts: Int = 0, wheels_start: Int = 0 }
 type Brownouts = List<(Brief, Startup, Startup)> where it.size <= 3
 
-// In the nth boot the robot drives at n meters a second and reads 1000 + n mm, so a point shows
-// which boot it and its wheel samples came from.
 test "no sweep is corrected across any of several quick restarts" (
   uptime: Uptime,
   brownouts: Brownouts,
@@ -223,7 +204,7 @@ test "no sweep is corrected across any of several quick restarts" (
           drive(edit builder, ms, ms, speed: n) catch :repeated {}
         }
         :sensor => if ms % 4 == 0 and ms - 4 >= boots[n].sensor_starts {
-          scan(edit builder, ms - 4, ms, u16(1000 + n))
+          spin(edit builder, ms - 4, ms, u16(1000 + n))
         }
       }
     }
@@ -236,14 +217,4 @@ test "no sweep is corrected across any of several quick restarts" (
   resumed = corrected.first_where(sweep => sweep.readings[0].distance == 1000 + boots.size - 1)
   expect resumed is some(sweep)
     and sweep.start_time / 1000 <= max(last_sensor_start, last_wheel_start) + 250 + lag + 180
-}
-
-fn expect_one_boot(sweep: Sweep) {
-  first = sweep.readings[0]
-  expect sweep.readings.all(reading => reading.distance == first.distance)
-
-  distance = F64(first.distance else panic("every reading has an echo"))
-  driven = (distance - 1000.0) * F64(sweep.end_time - first.time) / 1000.0
-  reported_x = distance * (F64(first.angle) / 100.0).to_radians().cos()
-  expect sweep.points[0].x.is_near(reported_x - driven, 1e-6)
 }

@@ -3,18 +3,13 @@
 import ../sweeps { Builder }
 import ../src/sectors { Sector }
 import ../src/settings { Settings }
-import ../src/sweep { Correction, Sweep }
+import ../src/sweep { Sweep }
 import ../src/wire { Fields }
-
-const robot = Settings(1.0, 200.0)
+import ./helpers { drive, only_sweep, robot, take_labels }
 
 // Pushes a reading for each of the 16 milliseconds from `ms`, from a sensor that has stalled.
 fn stall(edit builder: Builder, ms: Int) {
   builder.push_bytes(Fields { time: u64(ms * 1000), interval: 1000, last_angle: 0 }.bytes())
-}
-
-fn labels(edit builder: Builder) -> List<Correction> {
-  builder.take_sweeps().map(sweep => sweep.correction)
 }
 
 // Returns the sweep of one packet, during which the wheels roll this many ticks.
@@ -23,9 +18,7 @@ fn sweep_of(settings: Settings, fields: Fields, left: i32, right: i32, end: Int 
   builder.push_wheels(0, 0, 0)
   builder.push_wheels(end, left, right)
   builder.push_bytes(Fields { ..fields, interval: 1000 }.bytes())
-  builder.flush()
-  [sweep] = builder.take_sweeps() else panic("there's one sweep")
-  sweep
+  only_sweep(edit builder)
 }
 
 fn starts_at(sweep: Sweep, x: F64, y: F64) -> Bool {
@@ -70,19 +63,19 @@ test "max_lag is how long a sweep waits for the wheels" {
   var later = copy builder
 
   stall(edit builder, lag_ms)
-  expect labels(edit builder).is_empty()
+  expect take_labels(edit builder).is_empty()
   stall(edit later, lag_ms + 1)
-  expect labels(edit later) == [:uncorrected(:wheels_start_late)]
+  expect take_labels(edit later) == [:uncorrected(:wheels_start_late)]
 }
 
 test "max_sweep_time and max_lag are how long wheel samples are kept" {
   (sweep_ms, lag_ms, extra_ms) = (each(100, 2000), each(50, 600), each(0, 10))
   settings = Settings { ..robot, max_sweep_time: sweep_ms * 1000, max_lag: lag_ms * 1000 }
   var builder = Builder(settings)
-  for ms in 0..=sweep_ms + lag_ms + extra_ms by 10 { builder.push_wheels(ms * 1000, 0, 0) }
+  drive(edit builder, 0, sweep_ms + lag_ms + extra_ms, speed: 0)
   stall(edit builder, 0)
   builder.flush()
-  expect labels(edit builder)
+  expect take_labels(edit builder)
     == [if extra_ms == 0 { :corrected } else { :uncorrected(:wheels_start_late) }]
 }
 
@@ -93,7 +86,7 @@ test "max_lag is how long the other stream is doubted after a restart" {
   stall(edit builder, 1000)
   for ms in [1000, 1015] { builder.push_wheels(ms * 1000, 0, 0) }
   builder.flush()
-  expect labels(edit builder)
+  expect take_labels(edit builder)
     == [if extra_ms == 0 { :uncorrected(:wheels_start_late) } else { :corrected }]
 }
 
