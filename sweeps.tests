@@ -1,6 +1,5 @@
 // Follows readings through a builder: where sweeps end, how long they wait, and what's kept.
 
-import ./src/sweep { Correction }
 import ./tests/helpers { drive, robot, spin, take_labels, uneven_packet }
 
 test "a packet that straddles zero is shared between two sweeps" {
@@ -58,41 +57,6 @@ test "a hole in the wheel data spoils just the sweeps that it overlaps" {
   spin(edit builder, 0, 364)
   expect take_labels(edit builder)
     == [:corrected, :uncorrected(:wheel_gap), :uncorrected(:wheel_gap), :corrected]
-}
-
-test "wheel samples from before the sensor's clock went back aren't used" {
-  var builder = Builder(robot)
-  drive(edit builder, 0, 200, speed: 0)
-  spin(edit builder, 0, 120)
-  spin(edit builder, 0, 92)
-  builder.flush()
-  late = Correction.uncorrected(:wheels_start_late)
-  expect take_labels(edit builder) == [:corrected, :corrected, late, late]
-}
-
-test "sweeps are corrected again after both clocks restart" {
-  var builder = Builder(robot)
-  drive(edit builder, 4000, 4050, speed: 0)
-  spin(edit builder, 4000, 4080)
-  drive(edit builder, 0, 0, speed: 0)
-  expect take_labels(edit builder) == [:corrected, :uncorrected(:wheels_end_early)]
-
-  // The fourth sweep is the first to begin after both streams have run for `max_lag`.
-  for ms in 0..380 by 20 {
-    spin(edit builder, ms, ms + 20)
-    drive(edit builder, ms + 10, ms + 20, speed: 0)
-  }
-
-  late = Correction.uncorrected(:wheels_start_late)
-  expect take_labels(edit builder) == [late, late, late, :corrected]
-}
-
-test "one wild wheel time doesn't shut out the good ones after it" {
-  var builder = Builder(robot)
-  builder.push_wheels(1 << 62, 0, 0)
-  drive(edit builder, 0, 260, speed: 0)
-  spin(edit builder, 0, 92)
-  expect take_labels(edit builder) == [:corrected]
 }
 
 test "a bad wheel time is refused" {

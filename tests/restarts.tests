@@ -1,14 +1,42 @@
-// Restarts the clock under a builder, and checks that its two sides are never mixed.
+// Restarts a shared clock under a builder, and checks that its two sides are never mixed. The tests
+// for a sensor that has its own clock are in own_clock.tests.
 
 import ../sweeps { Builder }
 import ../src/sweep { Correction, Sweep }
-import ./helpers { drive, robot, spin }
+import ./helpers { drive, robot, spin, take_labels }
 
 // Returns each sweep's start in milliseconds, its label, and the distance of its first point.
 fn outcome(edit builder: Builder) -> List<(Int, Correction, F64)> {
   builder.flush()
   builder.take_sweeps()
     .map(sweep => (sweep.start_time / 1000, sweep.correction, sweep.points[0].distance.round()))
+}
+
+test "wheel samples from before the sensor's clock went back aren't used" {
+  var builder = Builder(robot)
+  drive(edit builder, 0, 200, speed: 0)
+  spin(edit builder, 0, 120)
+  spin(edit builder, 0, 92)
+  builder.flush()
+  late = Correction.uncorrected(:wheels_start_late)
+  expect take_labels(edit builder) == [:corrected, :corrected, late, late]
+}
+
+test "sweeps are corrected again after both clocks restart" {
+  var builder = Builder(robot)
+  drive(edit builder, 4000, 4050, speed: 0)
+  spin(edit builder, 4000, 4080)
+  drive(edit builder, 0, 0, speed: 0)
+  expect take_labels(edit builder) == [:corrected, :uncorrected(:wheels_end_early)]
+
+  // The fourth sweep is the first to begin after both streams have run for `max_lag`.
+  for ms in 0..380 by 20 {
+    spin(edit builder, ms, ms + 20)
+    drive(edit builder, ms + 10, ms + 20, speed: 0)
+  }
+
+  late = Correction.uncorrected(:wheels_start_late)
+  expect take_labels(edit builder) == [late, late, late, :corrected]
 }
 
 test "a sweep that's open when the wheels restart is settled with the samples from before" {
@@ -83,6 +111,14 @@ test "readings from between two quick restarts aren't corrected with samples fro
   late = Correction.uncorrected(:wheels_start_late)
   expect outcome(edit builder)
     == [(5000, :corrected, 1000.0), (0, late, 1000.0), (90, late, 1000.0)]
+}
+
+test "one wild wheel time doesn't shut out the good ones after it" {
+  var builder = Builder(robot)
+  builder.push_wheels(1 << 62, 0, 0)
+  drive(edit builder, 0, 260, speed: 0)
+  spin(edit builder, 0, 92)
+  expect take_labels(edit builder) == [:corrected]
 }
 
 test "a wild wheel time in mid-run costs only the sweeps that begin within `max_lag` of it" {
