@@ -1,34 +1,9 @@
+// The tests of what's blind when the robot drives are in tests/blindness.tests.
+
 import math { pi }
-import ./rays { to_bearing }
-import ./readings { Micros, Reading }
-import ./revolutions { Splitter }
+import ./degrees { revolution, rolling, shared_clock_sweep }
 import ./sectors { Sector }
 import ./wheels { WheelSample }
-
-// A revolution with a reading at each degree, 100 microseconds apart.
-fn revolution(distance_at: fn(Int) -> Int?) -> Revolution {
-  var splitter = Splitter.new(1_000_000)
-  for degree in 0..360 {
-    distance = distance_at(degree).map(mm => Distance(mm))
-    _ = splitter.add(Reading { time: degree * 100, angle: degree * 100, distance }, 1_000_000)
-  }
-
-  splitter.finish() else panic("there are readings")
-}
-
-// Wheels that roll this many ticks by `end`, which by default is the revolution's last reading.
-fn rolling(left: i32, right: i32, end: Micros = 35_900) -> WheelLog {
-  require end > 0
-
-  var log = WheelLog.new()
-  log.add(WheelSample { time: 0, left: 0, right: 0 })
-  log.add(WheelSample { time: end, left, right })
-  log
-}
-
-fn shared_clock_sweep(readings: Revolution, log: WheelLog, settings: Settings) -> Sweep {
-  make_sweep(readings, log, settings, 0)
-}
 
 const robot = Settings(1.0, 200.0)
 
@@ -99,110 +74,10 @@ test "a missing echo is a reading with no point, in a blind sector that turns wi
     == [Sector { first: 7396, last: 7607 }]
 }
 
-test "a black post is in a blind sector, however far along the beam it stood" {
-  gappy = revolution(degree => if degree == 90 { none } else { 3000 })
-  sweep = shared_clock_sweep(gappy, rolling(150, 150), robot)
-  driven_since = 150.0 * 269.0 / 359.0
-  range = each(170.0, 500.0, 2900.0, 60_000.0)
-  expect sweep.is_blind(to_bearing(range.atan2(-driven_since)))
-  expect not sweep.is_blind(8800) and not sweep.is_blind(12_700)
-}
-
-test "a black post that the robot has driven past is in a blind sector" {
-  // The beam went 20 degrees left of ahead, and the robot then drove on 283 mm. A post that's 50 mm
-  // or 480 mm along the beam ends up 237 mm or 235 mm away, which is further than `min_range`.
-  gappy = revolution(degree => if degree == 20 { none } else { 3000 })
-  sweep =
-    shared_clock_sweep(gappy, rolling(300, 300), Settings { ..robot, max_wheel_speed: 10_000.0 })
-  expect sweep.is_blind(each(17_586, 4438))
-  expect not sweep.is_blind(9000) and not sweep.is_blind(27_000)
-}
-
 test "an uncorrected point has exactly its reading's distance and angle" {
   sweep = shared_clock_sweep(revolution(degree => 1000 + degree), WheelLog.new(), robot)
   expect sweep.points.map(point => (Int(point.angle), point.distance))
     == List.filled_by(360, degree => (degree * 100, F64(1000 + degree)))
 
   expect sweep.points[90].is_at(0.0, 1090.0) and sweep.points[180].is_at(-1180.0, 0.0)
-}
-
-type Ticks = i32 where -180 <= it <= 180
-type Degree = Int where 0 <= it < 360
-type Range = Int where 1 <= it <= 5000
-
-// The robot's path is worked out here as one arc, with none of the library's geometry.
-test "whatever swallowed a beam is never in an open direction" (
-  left: Ticks,
-  right: Ticks,
-  missing: Degree,
-  range: Range,
-  min_range: Range,
-) {
-  settings = Settings { ..robot, min_range: F64(min_range) }
-  gappy = revolution(degree => if degree == missing { none } else { 3000 })
-  sweep = shared_clock_sweep(gappy, rolling(left, right), settings)
-  expect sweep.correction == :corrected
-
-  // Where the robot ended up, and where the obstacle is, from where the beam was fired.
-  share = F64(359 - missing) / 359.0
-  (arc, turn) = (share * F64(left + right) / 2.0, share * F64(right - left) / 200.0)
-  (end_x, end_y) = if turn == 0.0 {
-    (arc, 0.0)
-  } else {
-    (arc / turn * turn.sin(), arc / turn * (1.0 - turn.cos()))
-  }
-
-  beam = F64(missing).to_radians()
-  (x, y) = (F64(range) * beam.cos() - end_x, F64(range) * beam.sin() - end_y)
-
-  if x.hypot(y) > settings.min_range { expect sweep.is_blind(to_bearing(y.atan2(x) - turn)) }
-}
-
-type Travel = i32 where -1000 <= it <= 1000
-type Lost = Int where 3 <= it <= 32
-
-// The sensor's heading turns the robot's straight path to any direction. Right beside that path the
-// lost beams cross one another, and so stray from between the two that arrived. That's left out.
-test "whatever lost readings would have shown is never in an open direction" (
-  travel: Travel,
-  heading: Degree,
-  first_lost: Degree,
-  lost: Lost,
-  min_range: Range,
-) {
-  settings = Settings {
-    ..robot,
-    sensor_heading: heading * 100,
-    max_wheel_speed: 30_000.0,
-    min_range: F64(min_range / 10 + 1),
-  }
-
-  // The first and last readings always arrive.
-  lost_degrees = List.filled_by(lost, i => first_lost + i).filter(degree => 0 < degree < 359)
-  var splitter = Splitter.new(1_000_000)
-  for reading in revolution(_ => 3000).readings {
-    if not lost_degrees.has(reading.angle / 100) { _ = splitter.add(reading, 1_000_000) }
-  }
-
-  gappy = splitter.finish() else panic("there are readings")
-  sweep = shared_clock_sweep(gappy, rolling(travel, travel), settings)
-  expect sweep.correction == :corrected
-  if lost_degrees.size * 100 < settings.max_angle_gap { return }
-
-  // This is how far the robot drives while the beam turns a radian, rounded up.
-  crossed_within = Int(travel).abs() / 6 + 1
-  for degree in lost_degrees {
-    (beam, forward) = (F64(degree).to_radians(), F64(-heading).to_radians())
-    driven = F64(travel) * F64(359 - degree) / 359.0
-    for range in crossed_within..3000 by 10 {
-      x = F64(range) * beam.cos() - driven * forward.cos()
-      y = F64(range) * beam.sin() - driven * forward.sin()
-      if x.hypot(y) > settings.min_range { expect sweep.is_blind(to_bearing(y.atan2(x))) }
-    }
-  }
-}
-
-test "driving fast doesn't blind a sweep that has every echo" {
-  settings = Settings { ..robot, max_wheel_speed: 30_000.0, min_range: each(1.0, 200.0) }
-  expect shared_clock_sweep(revolution(_ => 3000), rolling(500, 500), settings).blind.is_empty()
 }

@@ -1,10 +1,9 @@
 // Asks a sweep of the usual sensor how far the way is clear.
 
 import random
-import ../src/settings { Settings }
 import ../src/sweep { Clearance, Sweep }
 import ../src/wheels { WheelSample }
-import ./helpers { ask, robot, scan, steady }
+import ./helpers { ask, scan, steady }
 
 const lowest = Int.min_value()
 const highest = Int.max_value()
@@ -92,20 +91,6 @@ test "a lost packet makes a range unknown, though the rest of it has points" {
 test "a range is unknown if the robot turned so that no beam went there" {
   expect ask(scan(steady(2, -2), room), 0, 1500) == :unknown
   expect ask(scan(steady(-2, 2), room), 0, 1500) is :clear_to(_)
-}
-
-test "reversing at 2.7 meters a second blinds nothing but a missing echo" {
-  post: Int? = each(none, 18_000)
-  sweep = scan(steady(-27, -27), angle => if post == angle { 0 } else { 2000 })
-  expect sweep.blind.is_empty() == (post is none)
-  expect ask(sweep, 0, 1500) == :clear_to(2000.0) and ask(sweep, 9000, 1500) == :clear_to(1944.64)
-  expect (ask(sweep, 18_000, 0) == :unknown) == (post is not none)
-}
-
-test "no steady speed blinds a sweep that has every echo" {
-  (ticks, min_range) = (each(-30..=30), each(50.0, 120.0, 200.0))
-  expect scan(steady(ticks, ticks), _ => 2000, settings: Settings { ..robot, min_range }).blind
-    .is_empty()
 }
 
 // Walks through the range one direction at a time, with no arithmetic on how far apart angles are.
