@@ -164,6 +164,14 @@ test "no sweep is corrected across a restart, however the streams lag or fall si
   quiet: Stream,
   silence: Silence,
 ) {
+  check_one_restart(uptime, lagging, lag, quiet, silence)
+}
+
+test "nor if the wheels come back at the very time at which they stopped" {
+  check_one_restart(260, each(Stream.all), 100, :wheels, 250)
+}
+
+fn check_one_restart(uptime: Uptime, lagging: Stream, lag: Lag, quiet: Stream, silence: Silence) {
   var builder = Builder(robot), last_wheel_ms = -1
   for now in 0..uptime + 2000 {
     for stream in Stream.all {
