@@ -1,5 +1,5 @@
 // Runs the README's example as it's printed, and checks when it drives. The robot's wheels stand
-// still, and its sensor makes a revolution of 25 packets every 100 ms. Times are in microseconds.
+// still, and it has the usual sensor, which turns once in 100 ms. Times are in microseconds.
 #include <math.h>
 #include <string.h>
 #include <sys/wait.h>
@@ -7,6 +7,7 @@
 
 #include "expect.h"
 #include "robot.h"
+#include "usual_sensor.h"
 
 // The example takes its sweeps through `take_and_note`, and its printing is left out, for speed.
 static sweeps_SweepList take_and_note(sweeps_Builder *from);
@@ -20,7 +21,7 @@ static void discard(const char *format, ...) { (void)format; }
 #undef printf
 #undef puts
 
-enum { LOOP = 250, PACKET = 4000, ARRIVAL = 4750, WHEEL_SAMPLE = 10000, SENSOR_START = 70000000 };
+enum { LOOP = 250, PACKET = PACKET_MICROS, ARRIVAL = 4750, WHEEL_SAMPLE = 10000, SENSOR_START = 70000000 };
 
 typedef struct { int64_t from, to; } Span;  // `to` isn't in it.
 
@@ -69,13 +70,16 @@ static void send_packet(const Trial *trial, int64_t n, int64_t now) {
   int64_t taken = PACKET * n;
   if (is_in(trial->sensor_silent, taken) || is_in(trial->paused, taken)) return;
 
-  int first = 1440 * n % sweeps_full_turn, last = first + 1350;
-  if (is_in(trial->jammed, taken)) first = last = (1440 * (trial->jammed.from / PACKET) - 90) % sweeps_full_turn;
+  uint16_t distance = is_in(trial->blocked, taken) ? trial->blocked_at : 2000;
+  PacketFields fields = usual_packet(n, SENSOR_START + taken - length_by(trial->paused, taken), distance);
 
-  uint16_t distances[sweeps_readings_per_packet];
-  for (int i = 0; i < sweeps_readings_per_packet; i++) distances[i] = is_in(trial->blocked, taken) ? trial->blocked_at : 2000;
+  // A jammed sensor stays where its last good packet ended.
+  if (is_in(trial->jammed, taken)) {
+    fields.first_angle = fields.last_angle = usual_packet(trial->jammed.from / PACKET - 1, 0, 0).last_angle;
+  }
+
   uint8_t packet[sweeps_packet_size];
-  write_packet(packet, SENSOR_START + taken - length_by(trial->paused, taken), 250, first, last, distances);
+  write_fields(packet, fields);
   on_sensor_bytes(control_clock(trial, now), packet, sizeof packet);
 }
 

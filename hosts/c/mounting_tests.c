@@ -4,6 +4,7 @@
 
 #include "expect.h"
 #include "robot.h"
+#include "usual_sensor.h"
 
 static double mount_forward, mount_left;
 
@@ -20,6 +21,8 @@ static double advised_min_range(double forward, double left) {
   return settings.min_range;
 }
 
+static uint16_t with_black_post(int angle) { return 3420 <= angle && angle <= 4590 ? 0 : 2000; }
+
 // The robot turns left on the spot, with its sensor 150 mm forward. A black post swallows 14 beams,
 // and ends up just outside the robot, 12 degrees from ahead.
 static sweeps_Clearance ahead_of_a_turn_past_a_post(double min_range) {
@@ -29,16 +32,7 @@ static sweeps_Clearance ahead_of_a_turn_past_a_post(double min_range) {
   sweeps_Builder turning;
   sweeps_Builder_new(&build, &turning);
 
-  for (int n = 0; n < 25; n++) {
-    uint16_t distances[sweeps_readings_per_packet];
-    for (int i = 0; i < sweeps_readings_per_packet; i++) {
-      int angle = 1440 * n + 90 * i;
-      distances[i] = 3420 <= angle && angle <= 4590 ? 0 : 2000;
-    }
-    uint8_t packet[sweeps_packet_size];
-    write_packet(packet, 4000 * n, 250, 1440 * n, 1440 * n + 1350, distances);
-    sweeps_Builder_push_bytes(&turning, (sweeps_Bytes){packet, sizeof packet});
-  }
+  push_revolution(&turning, with_black_post);
   for (int n = 0; n <= 10; n++) sweeps_Builder_push_wheels(&turning, 10000 * n, -2 * n, 2 * n);
   sweeps_Builder_flush(&turning);
 

@@ -6,6 +6,7 @@
 
 #include "expect.h"
 #include "robot.h"
+#include "usual_sensor.h"
 
 // Distances are rounded to a millimeter, and a tick of 0.05 mm is up to 1.5 mm at the far corner.
 static const double WALL_TOLERANCE = 3;
@@ -236,17 +237,13 @@ static bool is_clear_to(sweeps_Clearance clearance, double distance) {
   return clearance.kind == sweeps_Clearance_clear_to && clearance.clear_to == distance;
 }
 
+static uint16_t nearer_behind(int angle) { return angle == 18000 ? 500 : 2000; }
+
 static void any_direction_and_spread_are_answered(void) {
   sweeps_Settings settings = sweeps_Settings_new(1, 200);
   sweeps_Builder builder;
   sweeps_Builder_new(&settings, &builder);
-  for (int n = 0; n < 25; n++) {
-    uint16_t distances[sweeps_readings_per_packet];
-    for (int i = 0; i < sweeps_readings_per_packet; i++) distances[i] = 1440 * n + 90 * i == 18000 ? 500 : 2000;
-    uint8_t packet[sweeps_packet_size];
-    write_packet(packet, 4000 * n, 250, 1440 * n, 1440 * n + 1350, distances);
-    sweeps_Builder_push_bytes(&builder, (sweeps_Bytes){packet, sizeof packet});
-  }
+  push_revolution(&builder, nearer_behind);
   sweeps_Builder_flush(&builder);
   sweeps_SweepList ready = sweeps_Builder_take_sweeps(&builder);
   EXPECT(ready.size == 1);
@@ -272,9 +269,9 @@ static void an_hour_of_circling_loses_nothing(void) {
 
 #define CALL(heap, call) EXPECT(sweeps_TRY(heap, call) == sweeps_RETURNED)
 
-// A sweep is 25 packets of 4 ms, and the sensor's clock gains this many parts in a million.
+// The usual sensor's clock gains this many parts in a million.
 static void an_hour_of_drift_is_followed_in_steady_memory(int gain) {
-  enum { PACKETS = 900000, PACKETS_PER_SWEEP = 25, START = 5000000 };
+  enum { PACKETS = 900000, START = 5000000 };
   sweeps_Settings settings = sweeps_Settings_new(1, 200);
   settings.sensor_has_own_clock = true;
   settings.fixed_delay = 1000;
@@ -282,21 +279,18 @@ static void an_hour_of_drift_is_followed_in_steady_memory(int gain) {
   sweeps_Builder builder;
   CALL(&heap, sweeps_Builder_new(&settings, &builder));
 
-  uint16_t distances[sweeps_readings_per_packet];
-  for (int i = 0; i < sweeps_readings_per_packet; i++) distances[i] = 1000;
-
   srand(4);
   static int64_t n, wheel_time, taken;  // These are static because sweeps_TRY uses setjmp.
   wheel_time = START - 10000, taken = 0;
   for (n = 0; n < PACKETS + 500; n++) {  // The wheels go on for two more seconds.
-    int64_t arrival = START + 4750 + 4000 * n + rand() % 4001;
+    int64_t arrival = START + 4750 + PACKET_MICROS * n + rand() % 4001;
     for (; wheel_time <= arrival; wheel_time += 10000) {
       CALL(&heap, sweeps_Builder_push_wheels(&builder, wheel_time, wheel_time / 1000, wheel_time / 1000));
     }
 
     uint8_t packet[sweeps_packet_size];
-    int64_t time = 70000000 + 4000 * n + 4000 * n * gain / 1000000;
-    write_packet(packet, time, 250, 1440 * n % sweeps_full_turn, (1440 * n + 1350) % sweeps_full_turn, distances);
+    int64_t time = 70000000 + PACKET_MICROS * n + PACKET_MICROS * n * gain / 1000000;
+    write_fields(packet, usual_packet(n, time, 1000));
     if (n < PACKETS) CALL(&heap, sweeps_Builder_push_bytes_at(&builder, (sweeps_Bytes){packet, sizeof packet}, arrival));
 
     sweeps_SweepList ready;
@@ -304,7 +298,7 @@ static void an_hour_of_drift_is_followed_in_steady_memory(int gain) {
     for (size_t i = 0; i < ready.size; i++, taken++) {
       const sweeps_Sweep *sweep = &ready.data[i];
       int64_t true_end = START + 99750 + 100000 * taken;
-      EXPECT(sweep->readings.size == PACKETS_PER_SWEEP * sweeps_readings_per_packet);
+      EXPECT(sweep->readings.size == PACKETS_PER_REVOLUTION * sweeps_readings_per_packet);
       if (taken < 10) continue;
       EXPECT(sweep->correction.kind == sweeps_Correction_corrected && sweep->clock_offset.is_some);
       EXPECT(llabs(sweep->end_time + sweep->clock_offset.value - true_end) <= 1000);
@@ -315,7 +309,7 @@ static void an_hour_of_drift_is_followed_in_steady_memory(int gain) {
     EXPECT(heap.size < 200000);
   }
 
-  EXPECT(taken == PACKETS / PACKETS_PER_SWEEP);
+  EXPECT(taken == PACKETS / PACKETS_PER_REVOLUTION);
   CALL(&heap, sweeps_drop_Builder(&builder));
 }
 
