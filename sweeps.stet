@@ -3,10 +3,11 @@
 
 must only panic explicitly
 
-import ./src/clock { Arrival, SensorClock }
+import ./src/clock { SensorClock }
 import ./src/correction { make_sweep }
 import ./src/history { History }
 import ./src/honesty { is_honest }
+import ./src/offsets { Arrival }
 import ./src/packets { Packet, SpinRate }
 import ./src/placement { older_samples_change_nothing }
 import ./src/readings { ClockOffset, Micros, Reading }
@@ -47,17 +48,17 @@ pub type Builder {
   claim if @timeline.doubts(:wheels) { @wheels.samples.is_empty() }
   claim @wheels.samples.is_empty() or @wheels.latest_time() == @timeline.wheel_time
   claim is_end_of(@wheels.samples, @history.run.samples)
-  claim identical(@sensor_clock.settings, @settings)
+  claim @sensor_clock.follows(@settings)
   claim @settings.sensor_has_own_clock
     or @history.run.has_all_after(@timeline.doubtful_until, @splitter.open)
   claim @settings.sensor_has_own_clock or every finished in @waiting {
     @history.run.has_all_after(@timeline.doubtful_until, finished.revolution.readings)
   }
-  claim if @settings.sensor_has_own_clock {
-    (every packet in @sensor_clock.earlier { @history.run.packets.has(packet) })
-      and (every packet in @sensor_clock.own { @history.run.packets.has(packet) })
-      and (@sensor_clock.own.is_empty() or not @splitter.open.is_empty())
-      and (@sensor_clock.lacks_arrival or @history.run.came_in(@splitter.open, @sensor_clock.own))
+  claim if @sensor_clock is :own(finder) {
+    (every packet in finder.earlier { @history.run.packets.has(packet) })
+      and (every packet in finder.own { @history.run.packets.has(packet) })
+      and (finder.own.is_empty() or not @splitter.open.is_empty())
+      and (finder.lacks_arrival or @history.run.came_in(@splitter.open, finder.own))
   }
   claim every finished in @waiting {
     @history.run.supports(finished.offset, finished.revolution.readings, @settings)
@@ -129,19 +130,22 @@ export fn Builder.push_bytes_at(edit self, bytes: [u8], arrival_time: Int) fails
   claim identical(@history, (old @history).with_packets_at(packets_in(stream), arrival_time))
   claim fails == (@settings.sensor_has_own_clock and (arrival_time < 0 or arrival_time > 1 << 62))
 
-  if not @settings.sensor_has_own_clock { return @add_bytes(bytes, none) }
-  time = Micros.of(arrival_time) else {
-    @add_bytes(bytes, none)
-    fail :out_of_range
+  match @sensor_clock.check_arrival(arrival_time) {
+    :ignored => @add_bytes(bytes, none)
+    :out_of_range => {
+      @add_bytes(bytes, none)
+      fail :out_of_range
+    }
+    :valid(time) => {
+      if @timeline.goes_back(:sensor, time) { @restart_clock() }
+      @timeline.hear(:sensor, time)
+      @history = proof_only(@history.with_sensor_time(time))
+
+      // A time that may be from before the wheels' restart mustn't set a later sweep's offset.
+      @add_bytes(bytes, if @timeline.doubts(:sensor) { none } else { time })
+      @release_due()
+    }
   }
-
-  if @timeline.goes_back(:sensor, time) { @restart_clock() }
-  @timeline.hear(:sensor, time)
-  @history = proof_only(@history.with_sensor_time(time))
-
-  // A time that may be from before the wheels' restart mustn't set the offset of a sweep after it.
-  @add_bytes(bytes, if @timeline.doubts(:sensor) { none } else { time })
-  @release_due()
 }
 
 // Takes the encoders' running counts at `time`, in microseconds. That's on the sensor's clock,
@@ -234,9 +238,9 @@ fn Builder.add_reading(edit self, reading: Reading, spin_rate: SpinRate, arrival
   claim @held() == (old self).held() + [reading] and @decoder.unread == old @decoder.unread
   claim identical(@history, (old @history).with_reading(reading, arrival))
 
-  if not @settings.sensor_has_own_clock {
-    if @timeline.goes_back(:sensor, reading.time) { @restart_clock() }
-    @timeline.hear(:sensor, reading.time)
+  if @sensor_clock.shared_time(reading) is some(time) {
+    if @timeline.goes_back(:sensor, time) { @restart_clock() }
+    @timeline.hear(:sensor, time)
   }
 
   @history = proof_only(@history.with_reading(reading, arrival))
@@ -254,7 +258,7 @@ fn Builder.add_reading(edit self, reading: Reading, spin_rate: SpinRate, arrival
 fn Builder.restart_clock(edit self) {
   claim @held() == (old self).held() and @decoder.unread == old @decoder.unread
   claim @wheels.samples.is_empty() and @waiting.is_empty() and @splitter.open.is_empty()
-  claim @sensor_clock.earlier.is_empty()
+  claim if @sensor_clock is :own(finder) { finder.earlier.is_empty() }
   claim identical(@history, old @history)
 
   @flush()

@@ -1,109 +1,68 @@
-// Works out each sweep's offset from the sensor's clock to the wheels', from when packets arrived.
+// All that depends on whether the sensor shares the wheels' clock or has its own.
 //
-// A packet can be late but never early, so the smallest lead is the nearest to the truth. It has to
-// hold for half a window to be believed, since a stalled port makes many packets late at once.
+// If it's shared, each reading's own time says how far the sensor's stream has got. Arrival times
+// are ignored, and every sweep's offset is 0.
+//
+// If it has its own, only arrival times are on the wheels' clock. So they say how far the stream
+// has got, and an OffsetFinder works out each sweep's offset from them.
 
-import ./readings { ClockOffset, Micros }
+import ./offsets { Arrival, OffsetFinder }
+import ./readings { ClockOffset, Micros, Reading }
 import ./settings { Settings }
 
-// When a packet arrived, on the wheels' clock, and its last reading's time, on the sensor's.
-pub data Arrival { time: Micros, last_reading: Micros } where last_reading > 0
+pub type SensorClock = shared | own(OffsetFinder)
+pub type ArrivalTime = ignored | out_of_range | valid(Micros)
 
-pub type SensorClock {
-  pub readonly settings: Settings,
-  // The packets that count for the sweep that's under way, in the order that they arrived. One that
-  // straddles its start is in both lists.
-  pub readonly earlier: List<Arrival> = [],
-  pub readonly own: List<Arrival> = [],
-  // Whether one of that sweep's own packets has no arrival time.
-  pub readonly lacks_arrival: Bool = false,
-  latest_reading: Micros = 0,
+pub fn SensorClock.new(settings: Settings) -> SensorClock {
+  if settings.sensor_has_own_clock { :own(OffsetFinder.new(settings)) } else { :shared }
 }
 
-pub fn SensorClock.new(settings: Settings) -> SensorClock { SensorClock { settings } }
-
-// Takes the time of the next reading in the sweep that's under way, and its packet's arrival.
-pub fn SensorClock.hear(edit self, time: Micros, arrival: Arrival?) {
-  if time < @latest_reading { @forget_earlier() }
-  @latest_reading = time
-
-  if arrival is none { @lacks_arrival = true }
-  if arrival is some(packet) and @own.last() != packet {
-    @own.push(packet)
-    oldest = packet.time - @settings.clock_window
-    @earlier.remove_range(0, @earlier.partition_point(earlier => earlier.time < oldest))
+pub fn SensorClock.check_arrival(self, time: Int) -> ArrivalTime {
+  match self {
+    :shared => :ignored
+    :own(_) => if Micros.of(time) is some(valid) { :valid(valid) } else { :out_of_range }
   }
 }
 
-// Once either clock has restarted, the packets from before say nothing about the offset.
-pub fn SensorClock.forget_earlier(edit self) { @earlier.clear() }
+// Returns the reading's time on the wheels' clock, if the reading alone gives that.
+pub fn SensorClock.shared_time(self, reading: Reading) -> Micros? {
+  match self {
+    :shared => reading.time
+    :own(_) => none
+  }
+}
+
+// Takes the time of the next reading in the sweep that's under way, and its packet's arrival.
+pub fn SensorClock.hear(edit self, time: Micros, arrival: Arrival?) {
+  if edit self is :own(finder) { finder.hear(time, arrival) }
+}
+
+pub fn SensorClock.forget_earlier(edit self) {
+  if edit self is :own(finder) { finder.forget_earlier() }
+}
 
 // Returns the offset so far of the sweep that's under way, whether or not it's confirmed.
 pub fn SensorClock.estimate(self) -> ClockOffset? {
-  if not @settings.sensor_has_own_clock { return 0 }
-  smallest_lead(@earlier + @own, @settings)
+  match self {
+    :shared => 0
+    :own(finder) => finder.estimate()
+  }
 }
 
 // Ends the sweep that's under way, and returns its offset if that's confirmed.
 pub fn SensorClock.end_sweep(edit self) -> ClockOffset? {
-  spec counted = old @earlier + old @own
-  claim if not @settings.sensor_has_own_clock { result == 0 and identical(self, old self) }
-  claim if @settings.sensor_has_own_clock and result is some(offset) {
-    not old @lacks_arrival
-      and is_agreed_by(offset, counted, @settings)
-      and every packet in counted { offset <= lead_of(packet, @settings) }
+  claim if old self is :shared { result == 0 and self is :shared }
+
+  match edit self {
+    :shared => 0
+    :own(finder) => finder.end_sweep()
   }
+}
 
-  claim if @settings.sensor_has_own_clock { @own.is_empty() and not @lacks_arrival }
-  claim every packet in @earlier { counted.has(packet) }
-
-  if not @settings.sensor_has_own_clock { return 0 }
-
-  @earlier.append(replace(edit @own, []))
-  offset = if @lacks_arrival { none } else { confirmed_offset(@earlier, @settings) }
-  @lacks_arrival = false
-
-  // The newest packet counts wherever an older one does, so one whose lead is too far above its
-  // can never agree again. Dropping those keeps the list short even if arrival times stand still.
-  if @earlier.last() is some(newest) {
-    bound = lead(newest, @settings)
-    @earlier.retain(packet => agrees(packet, bound, @settings))
+// It's the clock that these settings ask for.
+pub spec fn SensorClock.follows(self, settings: Settings) -> Bool {
+  match self {
+    :shared => not settings.sensor_has_own_clock
+    :own(finder) => settings.sensor_has_own_clock and identical(finder.settings, settings)
   }
-
-  offset
-}
-
-fn confirmed_offset(packets: [Arrival], settings: Settings) -> ClockOffset? {
-  offset = try smallest_lead(packets, settings)
-  earliest = try packets.first_where(packet => agrees(packet, offset, settings))
-  latest = try packets.last_where(packet => agrees(packet, offset, settings))
-  if latest.last_reading - earliest.last_reading < settings.clock_window.ceil_div(2) { return none }
-  offset
-}
-
-fn smallest_lead(packets: [Arrival], settings: Settings) -> ClockOffset? {
-  lead(try packets.min_by(packet => lead(packet, settings)), settings)
-}
-
-fn agrees(packet: Arrival, offset: ClockOffset, settings: Settings) -> Bool {
-  lead(packet, settings) <= offset + settings.clock_tolerance
-}
-
-fn lead(packet: Arrival, settings: Settings) -> ClockOffset {
-  packet.time - settings.fixed_delay - packet.last_reading
-}
-
-// The offset is one packet's lead, and two whose leads are at most the tolerance above it have
-// their last readings at least half a window apart.
-pub spec fn is_agreed_by(offset: Int, packets: [Arrival], settings: Settings) -> Bool {
-  (any packet in packets { lead_of(packet, settings) == offset })
-    and any earliest in packets, latest in packets {
-      0 <= lead_of(earliest, settings) - offset <= settings.clock_tolerance
-        and 0 <= lead_of(latest, settings) - offset <= settings.clock_tolerance
-        and 2 * (latest.last_reading - earliest.last_reading) >= settings.clock_window
-    }
-}
-
-spec fn lead_of(packet: Arrival, settings: Settings) -> Int {
-  packet.time - settings.fixed_delay - packet.last_reading
 }

@@ -5,7 +5,7 @@
 // Each export claims what it adds here. A `claim every method` would be shorter, but the C header
 // lists those as not proved.
 
-import ./clock { Arrival, is_agreed_by }
+import ./offsets { Arrival, is_agreed_by }
 import ./packets { Packet }
 import ./placement { is_corrected_from }
 import ./readings { ClockOffset, Micros, Reading }
