@@ -15,7 +15,7 @@ import ./src/revolutions { Revolution, Splitter }
 import ./src/settings { Settings }
 import ./src/stream { Decoder, LineCounts, leftover, packets_in }
 import ./src/sweep { Sweep }
-import ./src/timeline { Timeline }
+import ./src/timeline { Stream, Timeline }
 import ./src/wheels { WheelLog, WheelSample, is_end_of }
 
 pub type BadWheelTime = out_of_range | repeated
@@ -137,9 +137,7 @@ export fn Builder.push_bytes_at(edit self, bytes: [u8], arrival_time: Int) fails
       fail :out_of_range
     }
     :valid(time) => {
-      if @timeline.goes_back(:sensor, time) { @restart_clock() }
-      @timeline.hear(:sensor, time)
-      @history = proof_only(@history.with_sensor_time(time))
+      @hear_sensor_time(time)
 
       // A time that may be from before the wheels' restart mustn't set a later sweep's offset.
       @add_bytes(bytes, if @timeline.doubts(:sensor) { none } else { time })
@@ -161,8 +159,8 @@ export fn Builder.push_wheels(edit self, time: Int, left: i32, right: i32) fails
 
   sample = WheelSample { time: Micros.of(time) else fail :out_of_range, left, right }
   if @timeline.wheel_time == sample.time { fail :repeated }
-  if @timeline.goes_back(:wheels, sample.time) { @restart_clock() }
 
+  @notice_wheel_clock_restart(:wheels, sample.time)
   @timeline.hear(:wheels, sample.time)
   @history = proof_only(@history.with_sample(sample))
   if not @timeline.doubts(:wheels) { @wheels.add(sample) }
@@ -238,11 +236,7 @@ fn Builder.add_reading(edit self, reading: Reading, spin_rate: SpinRate, arrival
   claim @held() == (old self).held() + [reading] and @decoder.unread == old @decoder.unread
   claim identical(@history, (old @history).with_reading(reading, arrival))
 
-  if @sensor_clock.shared_time(reading) is some(time) {
-    if @timeline.goes_back(:sensor, time) { @restart_clock() }
-    @timeline.hear(:sensor, time)
-  }
-
+  if @sensor_clock.shared_time(reading) is some(time) { @hear_sensor_time(time) }
   @history = proof_only(@history.with_reading(reading, arrival))
 
   // The reading that ends a revolution isn't in it, so its packet is only heard afterward.
@@ -253,14 +247,30 @@ fn Builder.add_reading(edit self, reading: Reading, spin_rate: SpinRate, arrival
   @sensor_clock.hear(reading.time, arrival)
 }
 
-// Once the wheels' clock has gone back, a time no longer means what it did. So every reading so far
-// is settled with the samples and arrival times so far, and nothing later is corrected with them.
-fn Builder.restart_clock(edit self) {
+// Takes how far the sensor's stream has got, on the wheels' clock.
+fn Builder.hear_sensor_time(edit self, time: Micros) {
   claim @held() == (old self).held() and @decoder.unread == old @decoder.unread
-  claim @wheels.samples.is_empty() and @waiting.is_empty() and @splitter.open.is_empty()
-  claim if @sensor_clock is :own(finder) { finder.earlier.is_empty() }
-  claim identical(@history, old @history)
+  claim identical(@history, (old @history).with_sensor_time(time))
 
+  @notice_wheel_clock_restart(:sensor, time)
+  @timeline.hear(:sensor, time)
+  @history = proof_only(@history.with_sensor_time(time))
+}
+
+// If either stream's time goes back, the wheels' clock has restarted, and a time no longer means
+// what it did. So every reading so far is settled with the samples and arrival times so far, and
+// nothing later is corrected with them.
+fn Builder.notice_wheel_clock_restart(edit self, stream: Stream, time: Micros) {
+  spec has_restarted = (old @timeline).goes_back(stream, time)
+  claim @held() == (old self).held() and @decoder.unread == old @decoder.unread
+  claim identical(@history, old @history)
+  claim if has_restarted {
+    @wheels.samples.is_empty() and @waiting.is_empty() and @splitter.open.is_empty()
+  }
+
+  claim if has_restarted and @sensor_clock is :own(finder) { finder.earlier.is_empty() }
+
+  if not @timeline.goes_back(stream, time) { return }
   @flush()
   @wheels = WheelLog.new()
   @sensor_clock.forget_earlier()
