@@ -192,10 +192,7 @@ export fn Builder.flush(edit self) {
   claim identical(@history, old @history)
   claim @waiting.is_empty() and @splitter.open.is_empty()
 
-  if @splitter.finish() is some(revolution) {
-    @waiting.push(Finished { revolution, offset: @sensor_clock.end_sweep() })
-  }
-
+  @end_revolution()
   @release(@waiting.size)
 }
 
@@ -237,14 +234,21 @@ fn Builder.add_reading(edit self, reading: Reading, spin_rate: SpinRate, arrival
   claim identical(@history, (old @history).with_reading(reading, arrival))
 
   if @sensor_clock.shared_time(reading) is some(time) { @hear_sensor_time(time) }
-  @history = proof_only(@history.with_reading(reading, arrival))
+  if @splitter.is_ended_by(reading, spin_rate) { @end_revolution() }
 
-  // The reading that ends a revolution isn't in it, so its packet is only heard afterward.
-  if @splitter.add(reading, spin_rate) is some(revolution) {
-    @waiting.push(Finished { revolution, offset: @sensor_clock.end_sweep() })
-  }
-
+  @splitter.add(reading)
   @sensor_clock.hear(reading.time, arrival)
+  @history = proof_only(@history.with_reading(reading, arrival))
+}
+
+// The revolution that's under way, if there is one, gets its offset and starts to wait.
+fn Builder.end_revolution(edit self) {
+  claim @held() == (old self).held() and @decoder.unread == old @decoder.unread
+  claim identical(@history, old @history)
+  claim @splitter.open.is_empty()
+
+  revolution = @splitter.finish() else return
+  @waiting.push(Finished { revolution, offset: @sensor_clock.end_sweep() })
 }
 
 // Takes how far the sensor's stream has got, on the wheels' clock.

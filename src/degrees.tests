@@ -12,7 +12,7 @@ pub fn revolution(distance_at: fn(Int) -> Int?) -> Revolution {
   var splitter = Splitter.new(1_000_000)
   for degree in 0..360 {
     distance = distance_at(degree).map(mm => Distance(mm))
-    _ = splitter.add(Reading { time: degree * 100, angle: degree * 100, distance }, 1_000_000)
+    splitter.add(Reading { time: degree * 100, angle: degree * 100, distance })
   }
 
   splitter.finish() else panic("there are readings")

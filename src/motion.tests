@@ -7,9 +7,7 @@ const robot = Settings(pi / 2.0, 200.0)
 
 fn poses_at(times: [Int], samples: [(Int, i32, i32)], settings: Settings = robot) -> List<Pose> {
   var splitter = Splitter.new(1_000_000)
-  for time in times {
-    _ = splitter.add(Reading { time, angle: 0, distance: none }, 0)
-  }
+  for time in times { splitter.add(Reading { time, angle: 0, distance: none }) }
 
   revolution = splitter.finish() else panic("there are readings")
   log = samples.map(((time, left, right)) => WheelSample { time, left, right })

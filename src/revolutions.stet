@@ -21,24 +21,28 @@ pub type Splitter {
 
 pub fn Splitter.new(max_sweep_time: Interval) -> Splitter { Splitter { max_sweep_time } }
 
-// If this reading begins a new revolution, returns the one before it.
-pub fn Splitter.add(edit self, reading: Reading, spin_rate: SpinRate) -> Revolution? {
-  claim match result {
-    some(finished) => finished.readings == old @open and @open == [reading]
-    none => @open == old @open + [reading]
-  }
+// Returns whether this reading begins a new revolution. If so, call `finish` before `add`.
+pub fn Splitter.is_ended_by(self, reading: Reading, spin_rate: SpinRate) -> Bool {
+  claim result or @can_take(reading)
 
-  // A sensor that stalls can't hold back its readings, or fill the memory with them.
+  previous = @open.last() else return false
+  if reading.time - @open[0].time > @max_sweep_time { return true }
+
+  // This is none if the clock stood still or went back.
+  elapsed = Interval.of(reading.time - previous.time) else return true
+
+  // The angle alone won't do. It can jitter backward, and after lost packets it can be higher than
+  // before though zero was passed. So it's compared with where the sensor should have got to.
+  expected_angle = previous.angle + spin_rate * elapsed / 1_000_000
+  reading.angle < expected_angle - half_turn
+}
+
+pub fn Splitter.add(edit self, reading: Reading) {
+  proved require @can_take(reading)
+  claim @open == old @open + [reading]
   claim reading.time - @open[0].time <= @max_sweep_time and @max_sweep_time == old @max_sweep_time
 
-  // A revolution never runs on past zero.
-  claim if (old @open).last() is some(previous) and reading.angle < previous.angle - half_turn {
-    result is not none
-  }
-
-  finished = if @is_ended_by(reading, spin_rate) { @finish() } else { none }
   @open.push(reading)
-  finished
 }
 
 // Ends the revolution that's under way, if there is one.
@@ -50,17 +54,14 @@ pub fn Splitter.finish(edit self) -> Revolution? {
   Revolution { readings: replace(edit @open, []) }
 }
 
-fn Splitter.is_ended_by(self, reading: Reading, spin_rate: SpinRate) -> Bool {
-  previous = @open.last() else return false
-  if reading.time - @open[0].time > @max_sweep_time { return true }
-
-  // This is none if the clock stood still or went back.
-  elapsed = Interval.of(reading.time - previous.time) else return true
-
-  // The angle alone won't do. It can jitter backward, and after lost packets it can be higher than
-  // before though zero was passed. So it's compared with where the sensor should have got to.
-  expected_angle = previous.angle + spin_rate * elapsed / 1_000_000
-  reading.angle < expected_angle - half_turn
+// The reading may join the revolution that's under way.
+pub spec fn Splitter.can_take(self, reading: Reading) -> Bool {
+  previous = @open.last() else return true
+  previous.time < reading.time
+    // A sensor that stalls can't hold back its readings, or fill the memory with them.
+    and reading.time - @open[0].time <= @max_sweep_time
+    // A revolution never runs on past zero.
+    and reading.angle >= previous.angle - half_turn
 }
 
 spec fn is_in_order(readings: [Reading]) -> Bool {

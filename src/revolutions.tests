@@ -7,7 +7,11 @@ fn split(shots: [(Int, Int)], spin_rate: SpinRate = ten_hertz) -> List<List<Int>
   var splitter = Splitter.new(1_000_000), found = List<Revolution>()
   for (time, angle) in shots {
     reading = Reading { time, angle, distance: none }
-    if splitter.add(reading, spin_rate) is some(finished) { found.push(finished) }
+    if splitter.is_ended_by(reading, spin_rate) {
+      found.push(splitter.finish() else panic("only a revolution that's under way can end"))
+    }
+
+    splitter.add(reading)
   }
 
   if splitter.finish() is some(finished) { found.push(finished) }

@@ -98,7 +98,7 @@ test "whatever lost readings would have shown is never in an open direction" (
   lost_degrees = List.filled_by(lost, i => first_lost + i).filter(degree => 0 < degree < 359)
   var splitter = Splitter.new(1_000_000)
   for reading in revolution(_ => 3000).readings {
-    if not lost_degrees.has(reading.angle / 100) { _ = splitter.add(reading, 1_000_000) }
+    if not lost_degrees.has(reading.angle / 100) { splitter.add(reading) }
   }
 
   gappy = splitter.finish() else panic("there are readings")
