@@ -38,39 +38,59 @@ pub type Builder {
   // The settings, readings, arrival times and wheel samples that were given. Only claims read it.
   history: ProofOnly<History>,
 }
+  // What a caller relies on. Each sweep that's ready is short enough, says no more than its
+  // readings do, and is only corrected if what was pushed bears that out. The other claims are what
+  // it takes to prove these.
+  claim every sweep in @ready {
+    sweep.end_time - sweep.start_time <= @settings.max_sweep_time
+  }
+  claim every sweep in @ready { is_honest(sweep, @settings.max_angle_gap) }
+  claim every sweep in @ready { @history.bears_out(sweep) }
+
+  // A waiting revolution is already short enough, and any offset that it has is a sound one.
+  claim every finished in @waiting {
+    finished.revolution.end_time() - finished.revolution.start_time() <= @settings.max_sweep_time
+  }
+  claim every finished in @waiting {
+    @history.run.supports(finished.offset, finished.revolution.readings, @settings)
+  }
+
+  // Every part has the same settings.
   claim identical(@settings, @history.settings)
   claim @splitter.max_sweep_time == @settings.max_sweep_time
   claim @timeline.max_lag == @settings.max_lag
+  claim @sensor_clock.follows(@settings)
+
+  // The timeline has seen the same times and restarts as the history.
   claim @timeline.sensor_time == @history.sensor_time
   claim @timeline.wheel_time == @history.wheel_time
   claim @timeline.sensor_restart == @history.sensor_restart
   claim @timeline.wheel_restart == @history.wheel_restart
+
+  // The wheel samples are the latest ones, and none can be from before the last restart.
   claim if @timeline.doubts(:wheels) { @wheels.samples.is_empty() }
   claim @wheels.samples.is_empty() or @wheels.latest_time() == @timeline.wheel_time
   claim is_end_of(@wheels.samples, @history.run.samples)
-  claim @sensor_clock.follows(@settings)
-  claim @settings.sensor_has_own_clock
-    or @history.run.has_all_after(@timeline.doubtful_until, @splitter.open)
-  claim @settings.sensor_has_own_clock or every finished in @waiting {
-    @history.run.has_all_after(@timeline.doubtful_until, finished.revolution.readings)
+
+  // With a shared clock, each reading that's open or waiting is from after the last restart, or
+  // else the timeline has it down as doubtful.
+  claim if @sensor_clock is :shared {
+    @history.run.has_all_after(@timeline.doubtful_until, @splitter.open)
   }
+  claim if @sensor_clock is :shared {
+    every finished in @waiting {
+      @history.run.has_all_after(@timeline.doubtful_until, finished.revolution.readings)
+    }
+  }
+
+  // With its own clock, the packets that count arrived after the last restart. They include the
+  // packet of each open reading, unless one had no arrival time.
   claim if @sensor_clock is :own(finder) {
     (every packet in finder.earlier { @history.run.packets.has(packet) })
       and (every packet in finder.own { @history.run.packets.has(packet) })
       and (finder.own.is_empty() or not @splitter.open.is_empty())
       and (finder.lacks_arrival or @history.run.came_in(@splitter.open, finder.own))
   }
-  claim every finished in @waiting {
-    @history.run.supports(finished.offset, finished.revolution.readings, @settings)
-  }
-  claim every finished in @waiting {
-    finished.revolution.end_time() - finished.revolution.start_time() <= @settings.max_sweep_time
-  }
-  claim every sweep in @ready {
-    sweep.end_time - sweep.start_time <= @settings.max_sweep_time
-  }
-  claim every sweep in @ready { is_honest(sweep, @settings.max_angle_gap) }
-  claim every sweep in @ready { @history.bears_out(sweep) }
 
 // The readings that have arrived and haven't been handed over, oldest first.
 spec fn Builder.held(self) -> [Reading] {
@@ -270,6 +290,8 @@ fn Builder.notice_wheel_clock_restart(edit self, stream: Stream, time: Micros) {
   claim identical(@history, old @history)
   claim if has_restarted {
     @wheels.samples.is_empty() and @waiting.is_empty() and @splitter.open.is_empty()
+  } else {
+    identical(self, old self)
   }
 
   claim if has_restarted and @sensor_clock is :own(finder) { finder.earlier.is_empty() }
