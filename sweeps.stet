@@ -5,6 +5,7 @@ must only panic explicitly
 
 import ./src/clock { SensorClock }
 import ./src/correction { make_sweep }
+import ./src/decoder { Decoder, LineCounts, leftover, packets_in }
 import ./src/history { History }
 import ./src/honesty { is_honest }
 import ./src/offsets { Arrival }
@@ -13,7 +14,6 @@ import ./src/placement { older_samples_change_nothing }
 import ./src/readings { ClockOffset, Micros, Reading }
 import ./src/revolutions { Revolution, Splitter }
 import ./src/settings { Settings }
-import ./src/stream { Decoder, LineCounts, leftover, packets_in }
 import ./src/sweep { Sweep }
 import ./src/timeline { Stream, Timeline }
 import ./src/wheels { WheelLog, WheelSample, is_end_of }
@@ -33,6 +33,7 @@ pub type Builder {
   waiting: List<Finished> = [],
   ready: List<Sweep> = [],
   wheels: WheelLog = WheelLog.new(),
+  // How far each stream has got on the wheels' clock, and when that last restarted.
   timeline: Timeline,
   sensor_clock: SensorClock,
   // The settings, readings, arrival times and wheel samples that were given. Only claims read it.
@@ -87,9 +88,9 @@ pub type Builder {
   // packet of each open reading, unless one had no arrival time.
   claim if @sensor_clock is :own(finder) {
     (every packet in finder.earlier { @history.run.packets.has(packet) })
-      and (every packet in finder.own { @history.run.packets.has(packet) })
-      and (finder.own.is_empty() or not @splitter.open.is_empty())
-      and (finder.lacks_arrival or @history.run.came_in(@splitter.open, finder.own))
+      and (every packet in finder.current { @history.run.packets.has(packet) })
+      and (finder.current.is_empty() or not @splitter.open.is_empty())
+      and (finder.lacks_arrival or @history.run.came_in(@splitter.open, finder.current))
   }
 
 // The readings that have arrived and haven't been handed over, oldest first.
@@ -130,10 +131,10 @@ export fn Builder.new(settings: Settings) -> Builder {
 // Takes the next bytes from the sensor. They may begin and end anywhere in a packet. If the sensor
 // has its own clock, use `push_bytes_at`, since a sweep can't be corrected without arrival times.
 export fn Builder.push_bytes(edit self, bytes: [u8]) {
-  spec stream = old @decoder.unread + bytes
-  claim @held() == (old self).held() + readings_in(packets_in(stream))
-  claim identical(@history, (old @history).with_packets(packets_in(stream), none))
-  claim @decoder.unread == leftover(stream)
+  spec input = old @decoder.unread + bytes
+  claim @held() == (old self).held() + readings_in(packets_in(input))
+  claim identical(@history, (old @history).with_packets(packets_in(input), none))
+  claim @decoder.unread == leftover(input)
   claim if (old self).is_prompt() { @is_prompt() }
 
   @add_bytes(bytes, none)
@@ -143,11 +144,11 @@ export fn Builder.push_bytes(edit self, bytes: [u8]) {
 // clock. A time that's negative or over 2^62 is reported, and the bytes are still read, as if they
 // had none. If the clock is shared, the time is ignored.
 export fn Builder.push_bytes_at(edit self, bytes: [u8], arrival_time: Int) fails BadArrivalTime {
-  spec stream = old @decoder.unread + bytes
-  claim @held() == (old self).held() + readings_in(packets_in(stream))
-  claim @decoder.unread == leftover(stream)
+  spec input = old @decoder.unread + bytes
+  claim @held() == (old self).held() + readings_in(packets_in(input))
+  claim @decoder.unread == leftover(input)
   claim if (old self).is_prompt() { @is_prompt() }
-  claim identical(@history, (old @history).with_packets_at(packets_in(stream), arrival_time))
+  claim identical(@history, (old @history).with_packets_at(packets_in(input), arrival_time))
   claim fails == (@settings.sensor_has_own_clock and (arrival_time < 0 or arrival_time > 1 << 62))
 
   match @sensor_clock.check_arrival(arrival_time) {
@@ -219,10 +220,10 @@ export fn Builder.flush(edit self) {
 export fn Builder.line_counts(self) -> LineCounts { @decoder.counts }
 
 fn Builder.add_bytes(edit self, bytes: [u8], arrival_time: Micros?) {
-  spec stream = old @decoder.unread + bytes
-  claim @held() == (old self).held() + readings_in(packets_in(stream))
-  claim identical(@history, (old @history).with_packets(packets_in(stream), arrival_time))
-  claim @decoder.unread == leftover(stream)
+  spec input = old @decoder.unread + bytes
+  claim @held() == (old self).held() + readings_in(packets_in(input))
+  claim identical(@history, (old @history).with_packets(packets_in(input), arrival_time))
+  claim @decoder.unread == leftover(input)
   claim if (old self).is_prompt() { @is_prompt() }
 
   found = @decoder.push(bytes)

@@ -8,8 +8,8 @@ import ./rays { Ray, moved_ray, reported_ray }
 import ./readings { Angle, ClockOffset, Distance, Reading, full_turn, to_radians }
 import ./revolutions { Revolution }
 import ./settings { Settings }
-import ./sweep { Point, Sweep }
-import ./wheels { Uncovered, WheelLog, is_covered }
+import ./sweep { Point, Sweep, Uncovered }
+import ./wheels { WheelLog, is_covered }
 
 // The sweep is corrected if it has an offset and the wheel samples cover it.
 pub fn make_sweep(

@@ -12,10 +12,10 @@ pub data Arrival { time: Micros, last_reading: Micros } where last_reading > 0
 
 pub type OffsetFinder {
   pub readonly settings: Settings,
-  // The packets that count for the sweep that's under way, in the order that they arrived. One that
-  // straddles its start is in both lists.
+  // The packets that count for the sweep that's under way, in the order that they arrived. Those in
+  // `current` have a reading in it. One that straddles its start is in both lists.
   pub readonly earlier: List<Arrival> = [],
-  pub readonly own: List<Arrival> = [],
+  pub readonly current: List<Arrival> = [],
   // Whether one of that sweep's own packets has no arrival time.
   pub readonly lacks_arrival: Bool = false,
   latest_reading: Micros = 0,
@@ -29,8 +29,8 @@ pub fn OffsetFinder.hear(edit self, time: Micros, arrival: Arrival?) {
   @latest_reading = time
 
   if arrival is none { @lacks_arrival = true }
-  if arrival is some(packet) and @own.last() != packet {
-    @own.push(packet)
+  if arrival is some(packet) and @current.last() != packet {
+    @current.push(packet)
     oldest = packet.time - @settings.clock_window
     @earlier.remove_range(0, @earlier.partition_point(earlier => earlier.time < oldest))
   }
@@ -40,21 +40,21 @@ pub fn OffsetFinder.hear(edit self, time: Micros, arrival: Arrival?) {
 pub fn OffsetFinder.forget_earlier(edit self) { @earlier.clear() }
 
 // Returns the offset so far of the sweep that's under way, whether or not it's confirmed.
-pub fn OffsetFinder.estimate(self) -> ClockOffset? { smallest_lead(@earlier + @own, @settings) }
+pub fn OffsetFinder.estimate(self) -> ClockOffset? { smallest_lead(@earlier + @current, @settings) }
 
 // Ends the sweep that's under way, and returns its offset if that's confirmed.
 pub fn OffsetFinder.end_sweep(edit self) -> ClockOffset? {
-  spec counted = old @earlier + old @own
+  spec counted = old @earlier + old @current
   claim if result is some(offset) {
     not old @lacks_arrival
       and is_agreed_by(offset, counted, @settings)
       and every packet in counted { offset <= lead_of(packet, @settings) }
   }
 
-  claim @own.is_empty() and not @lacks_arrival
+  claim @current.is_empty() and not @lacks_arrival
   claim every packet in @earlier { counted.has(packet) }
 
-  @earlier.append(replace(edit @own, []))
+  @earlier.append(replace(edit @current, []))
   offset = if @lacks_arrival { none } else { confirmed_offset(@earlier, @settings) }
   @lacks_arrival = false
 

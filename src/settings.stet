@@ -5,7 +5,7 @@ import ./readings { Angle, Interval, IntervalOrZero }
 // The ranges are far wider than any robot needs. They keep out zeros, NaNs and infinities.
 pub type Length = F64 where 0.000_001 <= it <= 100_000.0
 pub type TrackWidth = F64 where 1.0 <= it <= 100_000.0
-pub type Offset = F64 where -100_000.0 <= it <= 100_000.0
+pub type SignedLength = F64 where -100_000.0 <= it <= 100_000.0
 pub type Speed = F64 where 1.0 <= it <= 1_000_000.0
 
 // Lengths are in millimeters, times in microseconds, and angles in hundredths of a degree.
@@ -15,8 +15,8 @@ pub data Settings {
   // The distance between the two wheels.
   track_width: TrackWidth,
   // How far the sensor is ahead of the point midway between the wheels, and to its left.
-  sensor_forward: Offset = 0.0,
-  sensor_left: Offset = 0.0,
+  sensor_forward: SignedLength = 0.0,
+  sensor_left: SignedLength = 0.0,
   // Where the sensor's zero mark points, counterclockwise from straight ahead.
   sensor_heading: Angle = 0,
   // A sweep is ended after this long, even if the sensor hasn't come round to zero.

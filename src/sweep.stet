@@ -5,7 +5,20 @@ part clearance
 import ./honesty { is_blind_at_missing_echoes }
 import ./readings { Angle, ClockOffset, Micros, Reading, full_turn }
 import ./sectors { Sector, covers, is_in_range, is_in_sectors, separation }
-import ./wheels { Uncovered }
+
+// Why a sweep is uncorrected. Either the wheel samples don't cover it, or it has no offset, so that
+// there's no telling which samples would. C programs use this name.
+pub type Uncovered =
+  // There's no wheel sample at or before the sweep's first reading.
+  | wheels_start_late
+  // There's no sample at or after its last reading.
+  | wheels_end_early
+  // Two samples are more than max_wheel_gap apart.
+  | wheel_gap
+  // A count changed faster than max_wheel_speed allows.
+  | wheel_jump
+  // The sweep has no confirmed offset from the wheels' clock. This comes before the other reasons.
+  | clock_unknown
 
 // An uncorrected sweep's points and blind sectors are just where the sensor reported them.
 pub type Correction = uncorrected(Uncovered) | corrected

@@ -7,6 +7,7 @@
 
 import ./readings { Interval, Micros }
 
+// The two sources of data that a caller pushes.
 pub type Stream = sensor | wheels
 
 pub type Timeline {

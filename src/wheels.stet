@@ -2,22 +2,10 @@
 
 import ./readings { Micros }
 import ./settings { Settings }
+import ./sweep { Uncovered }
 
 // The two encoders' running counts, which go up as the robot moves forward.
 pub data WheelSample { time: Micros, left: i32, right: i32 }
-
-// Why the wheel data doesn't cover a sweep.
-pub type Uncovered =
-  // There's no sample at or before the sweep's first reading.
-  | wheels_start_late
-  // There's no sample at or after its last reading.
-  | wheels_end_early
-  // Two samples are more than max_wheel_gap apart.
-  | wheel_gap
-  // A count changed faster than max_wheel_speed allows.
-  | wheel_jump
-  // The sweep has no confirmed offset from the wheels' clock. This comes before the other reasons.
-  | clock_unknown
 
 pub type WheelLog { pub readonly samples: List<WheelSample> = [] }
   claim is_in_order(@samples)

@@ -2,7 +2,7 @@
 
 import ../sweeps { Builder }
 import ../src/settings { Settings }
-import ../src/wheels { Uncovered }
+import ../src/sweep { Uncovered }
 import ./helpers { first_point, only_sweep, push_revolution, push_samples, robot, samples, scan }
 
 test "32-bit counts may wrap to negative" {

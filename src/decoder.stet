@@ -1,4 +1,4 @@
-// Finds the packets in a stream of bytes that may be split anywhere, and may have noise in it.
+// Finds the packets in the sensor's bytes, which may be split anywhere and have noise among them.
 //
 // If a packet's last bytes are lost, the next packet's first may happen to be the same, as one byte
 // is once in 256 times. So the search goes on from a good packet's checksum, and not from its end.
@@ -68,14 +68,14 @@ pub fn Decoder.push(edit self, bytes: [u8]) -> List<Packet> {
 // The bytes that have been skipped, or are still to be judged.
 spec fn Decoder.bytes_in_no_packet(self) -> Int { @counts.skipped_bytes + @unread.size - @used }
 
-// The packets that a reader of the whole stream would find.
+// The packets that are found by reading all of these bytes at once.
 pub spec fn packets_in(bytes: [u8]) -> [Packet] {
   if bytes.size < packet_size { return [] }
   packet = packets.parse(bytes[..packet_size]) else return packets_in(bytes[1..])
   [packet] + packets_in(bytes[48..])
 }
 
-// The bytes at the end of the stream that are too few to judge yet.
+// The bytes at the end that are too few to judge yet.
 pub spec fn leftover(bytes: [u8]) -> [u8] {
   if bytes.size < packet_size { return bytes }
   if packets.parse(bytes[..packet_size]) is none { return leftover(bytes[1..]) }

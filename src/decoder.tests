@@ -1,15 +1,15 @@
 import crc
 import ./wire { Fields }
 
-type Offset = Int where 0 <= it < packet_size
+type ByteIndex = Int where 0 <= it < packet_size
 type ChunkSize = Int where 1 <= it <= 200
 type Likeness = Int where 1 <= it <= 4
 type Loss = Int where 0 <= it <= 4
 
 type Piece =
   | good
-  | cut_short(Offset)
-  | damaged(Offset)
+  | cut_short(ByteIndex)
+  | damaged(ByteIndex)
   | noise(List<u8>)
   | stray_marker
   // A packet whose last bytes are those that the next packet would begin with, less some of them.
@@ -49,8 +49,8 @@ test "exactly the good packets are found, however the bytes are split" (
       :good => bytes.extend(packet)
       :cut_short(size) => bytes.extend(packet[..size])
       :lookalike(_, lost) => bytes.extend(packet[..packet_size - lost])
-      :damaged(offset) => {
-        packet[offset] ^= 0x10
+      :damaged(index) => {
+        packet[index] ^= 0x10
         bytes.extend(packet)
       }
       :noise(noise) => bytes.extend(noise)
