@@ -1,11 +1,12 @@
-// Finds the directions about which a sweep says nothing.
+// Finds the directions about which a sweep says nothing. It works on one ray for each reading,
+// and rays.stet says what those are.
 
 import ./packets { readings_per_packet }
 import ./rays { Passed, Ray }
 import ./readings { Angle, full_turn }
 import ./sectors { Bearing, Sector, add_arc, covers }
 
-// Takes the rays in the order that they were fired.
+// Takes the rays in the order of their readings.
 pub fn blind_sectors(rays: [Ray], max_gap: Angle) -> List<Sector> {
   proved require rays.size > 0
 
@@ -28,9 +29,9 @@ pub fn blind_sectors(rays: [Ray], max_gap: Angle) -> List<Sector> {
     // The last ray's neighbor is the first one, a turn later.
     (next, shift) = if at + 1 < rays.size { (rays[at + 1], 0) } else { (rays[0], full_turn) }
 
-    // Where shots are missing, the robot may have moved sideways and left a strip between two
-    // beams. Successive shots leave none, though their near ends can be far apart if they graze
-    // `min_range`.
+    // Where readings were lost, the robot may have moved sideways and left a strip between two
+    // beams. Successive readings leave none, though their beams' near ends can be far apart if they
+    // graze `min_range`.
     are_close = next.far - ray.far + shift <= max_gap
       and (next.near - ray.near + shift <= max_gap or is_followed_at_once(rays, at))
 
@@ -55,8 +56,9 @@ pub fn blind_sectors(rays: [Ray], max_gap: Angle) -> List<Sector> {
   sectors.merged(blind)
 }
 
-// Returns whether the next ray is the sensor's next shot. Shots are lost a packet at a time, so the
-// steps on either side of a loss show the usual pace. Half a packet allows for uneven times.
+// Returns whether no reading was lost between this ray and the next. They're lost a packet at a
+// time, so the steps on either side of a loss show the usual pace. Half a packet allows for uneven
+// times.
 fn is_followed_at_once(rays: [Ray], at: Size) -> Bool {
   step = time_to_next(rays, at) else return false
   usual = max(time_to_next(rays, at - 1) else 0, time_to_next(rays, at + 1) else 0)

@@ -1,4 +1,9 @@
 // Works out how each reading's beam looks from the sweep's final position.
+//
+// A beam is the line that the laser went along for one reading, with or without an echo. A ray is
+// the bearings at which that beam is seen. If the sensor hasn't moved, it looks straight along the
+// beam, and they're all the same. Otherwise it sees the beam from the side, so its parts are at
+// different bearings.
 
 import ./motion { Pose }
 import ./placement { beam_of, is_ray_of }
@@ -7,12 +12,14 @@ import ./readings { Micros, Reading, to_radians }
 // This leaves room to add a turn.
 pub type RayBearing = Int where -(1 << 60) <= it <= 1 << 60
 
-// One reading's beam, as seen from the sweep's final position. If it was fired from somewhere else,
-// it's seen from the side, and so stretches over all the bearings between its two ends.
 pub data Ray {
+  // The reading's time. A long pause between two rays shows that readings were lost there.
   time: Micros,
+  // The bearing of the beam's near end, which is where it leaves the circle of `min_range`.
   near: RayBearing,
+  // The bearing that the beam tends to far away, which is its own direction.
   far: RayBearing,
+  // The bearing of what the beam hit, if an echo came back.
   echo: RayBearing?,
   passed: Passed? = none,
 }

@@ -17,7 +17,7 @@ pub type Angle = Int where 0 <= it < full_turn
 // Millimeters from the sensor's axis.
 pub type Distance = Int where 1 <= it < 0xffff
 
-// One shot of the laser, as the sensor reported it.
+// One measurement, as the sensor reported it.
 pub data Reading {
   time: Micros,
   angle: Angle,
