@@ -36,7 +36,24 @@ correction.
 void drive(double room_in_mm);  // These two are yours.
 void stop(void);
 
-enum { MAX_AGE = 300000 };  // The robot may drive on a sweep for this long after its first reading.
+enum {
+  MAX_AGE = 300000,  // The robot may drive on a sweep for this long after its first reading.
+  MIN_ROOM = 400,    // It needs more than this much room ahead.
+};
+
+// Where the sensor is from the robot's center, and where its zero mark points.
+static struct { double forward, left; int heading; } sensor_mount = {80, 0, 0};
+
+static void print_sweep(const sweeps_Sweep *sweep) {
+  if (sweep->correction.kind != sweeps_Correction_corrected) puts("may be smeared");
+  if (sweep->clock_offset.is_some)
+    printf("ended at %lld\n", (long long)(sweep->end_time + sweep->clock_offset.value));
+  for (size_t p = 0; p < sweep->points.size; p++)
+    printf("%.0f %.0f\n", sweep->points.data[p].x, sweep->points.data[p].y);
+}
+
+// This is given every sweep. To draw a map, say, put your own function here.
+static void (*use_sweep)(const sweeps_Sweep *sweep) = print_sweep;
 
 static sweeps_Settings settings;
 static sweeps_Builder builder;
@@ -46,7 +63,9 @@ static int64_t last_loop_time;
 
 void start(void) {
   settings = sweeps_Settings_new(0.05, 250);  // mm per tick, mm between the wheels
-  settings.sensor_forward = 80;
+  settings.sensor_forward = sensor_mount.forward;
+  settings.sensor_left = sensor_mount.left;
+  settings.sensor_heading = sensor_mount.heading;
   double robot_radius = 200;
   double to_nearest_edge = robot_radius - hypot(settings.sensor_forward, settings.sensor_left);
   settings.min_range = fmax(to_nearest_edge, 0.000001);  // That's the least that it can be.
@@ -67,44 +86,47 @@ void on_wheels(int64_t micros, int32_t left, int32_t right) {
     fputs("bad wheel time\n", stderr);
 }
 
-static void look_ahead(const sweeps_Sweep *sweep) {
+// The robot drives only while its newest sweep is corrected, recent and clear ahead.
+static void look_ahead(const sweeps_Sweep *newest) {
   room_ahead = 0;
-  if (sweep->correction.kind != sweeps_Correction_corrected) return;
-  sweep_began = sweep->start_time + sweep->clock_offset.value;  // A corrected sweep has an offset.
+  if (newest->correction.kind != sweeps_Correction_corrected) return;
+  sweep_began = newest->start_time + newest->clock_offset.value;  // A corrected sweep has an offset.
 
   // Look 15 degrees to either side of straight ahead.
-  sweeps_Clearance ahead = sweeps_Sweep_clearance(sweep, -settings.sensor_heading, 1500);
+  sweeps_Clearance ahead = sweeps_Sweep_clearance(newest, -settings.sensor_heading, 1500);
   if (ahead.kind == sweeps_Clearance_clear_to) room_ahead = ahead.clear_to;
 }
 
-static void print_sweep(const sweeps_Sweep *sweep) {
-  if (sweep->correction.kind != sweeps_Correction_corrected) puts("may be smeared");
-  if (sweep->clock_offset.is_some)
-    printf("ended at %lld\n", (long long)(sweep->end_time + sweep->clock_offset.value));
-  for (size_t p = 0; p < sweep->points.size; p++)
-    printf("%.0f %.0f\n", sweep->points.data[p].x, sweep->points.data[p].y);
+static void drive_or_stop(int64_t micros) {
+  if (micros < sweep_began || micros > sweep_began + MAX_AGE) room_ahead = 0;
+  if (room_ahead > MIN_ROOM) drive(room_ahead);
+  else stop();
+}
+
+// Once your clock has gone back, there's no telling how old anything from before is. So this
+// forgets the room ahead and starts a new builder. It returns the old builder's last sweeps.
+static sweeps_SweepList start_afresh(void) {
+  room_ahead = 0;
+  sweeps_Builder_flush(&builder);  // Otherwise the readings that it still holds would be lost.
+  sweeps_SweepList last = sweeps_Builder_take_sweeps(&builder);
+  sweeps_drop_Builder(&builder);
+  sweeps_Builder_new(&settings, &builder);
+  return last;
 }
 
 // Call this even when nothing has arrived. `micros` is the time now, on the clock that stamps the wheels.
 void each_loop(int64_t micros) {
-  bool has_clock_gone_back = micros < last_loop_time;
-  last_loop_time = micros;
-  if (has_clock_gone_back) sweeps_Builder_flush(&builder);
-
-  sweeps_SweepList ready = sweeps_Builder_take_sweeps(&builder);
-  if (ready.size > 0) look_ahead(&ready.data[ready.size - 1]);
-  if (micros < sweep_began || micros > sweep_began + MAX_AGE) room_ahead = 0;
-
-  if (has_clock_gone_back) {  // There's no telling how old anything from before is, so start afresh.
-    room_ahead = 0;
-    sweeps_drop_Builder(&builder);
-    sweeps_Builder_new(&settings, &builder);
+  sweeps_SweepList ready;
+  if (micros < last_loop_time) {
+    ready = start_afresh();
+  } else {
+    ready = sweeps_Builder_take_sweeps(&builder);
+    if (ready.size > 0) look_ahead(&ready.data[ready.size - 1]);
   }
+  last_loop_time = micros;
 
-  if (room_ahead > 400) drive(room_ahead);
-  else stop();
-
-  for (size_t i = 0; i < ready.size; i++) print_sweep(&ready.data[i]);
+  drive_or_stop(micros);  // This comes first, so that slow printing can't delay a stop.
+  for (size_t i = 0; i < ready.size; i++) use_sweep(&ready.data[i]);
   sweeps_drop_SweepList(&ready);
 }
 ```

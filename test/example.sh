@@ -6,8 +6,6 @@ built=dist/readme
 stet build --lib c sweeps.stet -o $built/c
 
 sed -n '/^```c$/,/^```$/p' README.md | grep -v '^```' > $built/example.c
-sed 's/sensor_forward = 80;/sensor_forward = mount_forward, settings.sensor_left = mount_left;/' \
-  $built/example.c > $built/remounted.c
 
 for program in driving_tests mounting_tests; do
   cc -O2 -Wall -Wextra -Werror -iquote $built -iquote $built/c hosts/c/$program.c hosts/c/robot.c \

@@ -9,17 +9,7 @@
 #include "robot.h"
 #include "usual_sensor.h"
 
-// The example takes its sweeps through `take_and_note`, and its printing is left out, for speed.
-static sweeps_SweepList take_and_note(sweeps_Builder *from);
-static void discard(const char *format, ...) { (void)format; }
-
-#define sweeps_Builder_take_sweeps take_and_note
-#define printf discard
-#define puts discard
 #include "example.c"  // test/example.sh cuts this out of README.md.
-#undef sweeps_Builder_take_sweeps
-#undef printf
-#undef puts
 
 enum { LOOP = 250, PACKET = PACKET_MICROS, ARRIVAL = 4750, WHEEL_SAMPLE = 10000, SENSOR_START = 70000000 };
 
@@ -56,14 +46,10 @@ void stop(void) { is_driving = false; }
 
 static struct { bool is_corrected; int64_t start_time; sweeps_Clearance ahead; } newest;
 
-static sweeps_SweepList take_and_note(sweeps_Builder *from) {
-  sweeps_SweepList ready = sweeps_Builder_take_sweeps(from);
-  for (size_t i = 0; i < ready.size; i++) {
-    newest.is_corrected = ready.data[i].correction.kind == sweeps_Correction_corrected;
-    newest.start_time = ready.data[i].start_time;
-    newest.ahead = sweeps_Sweep_clearance(&ready.data[i], -settings.sensor_heading, 1500);
-  }
-  return ready;
+static void note_sweep(const sweeps_Sweep *sweep) {
+  newest.is_corrected = sweep->correction.kind == sweeps_Correction_corrected;
+  newest.start_time = sweep->start_time;
+  newest.ahead = sweeps_Sweep_clearance(sweep, -sensor_mount.heading, 1500);
 }
 
 static void send_packet(const Trial *trial, int64_t n, int64_t now) {
@@ -102,10 +88,9 @@ static void check_driving(const Trial *trial, int64_t now) {
 }
 
 static Changes run(const Trial *trial) {
+  sensor_mount.heading = trial->heading;
+  use_sweep = note_sweep;
   start();
-  sweeps_drop_Builder(&builder);
-  settings.sensor_heading = trial->heading;
-  sweeps_Builder_new(&settings, &builder);
 
   Changes changes = {0};
   int64_t n = 0, next_sample = 0;

@@ -6,15 +6,13 @@
 #include "robot.h"
 #include "usual_sensor.h"
 
-static double mount_forward, mount_left;
-
-#include "remounted.c"  // test/example.sh makes this from the example, by putting those two in its mount.
+#include "example.c"  // test/example.sh cuts this out of README.md.
 
 void drive(double room_in_mm) { (void)room_in_mm; }
 void stop(void) {}
 
 static double advised_min_range(double forward, double left) {
-  mount_forward = forward, mount_left = left;
+  sensor_mount.forward = forward, sensor_mount.left = left;
   start();
   EXPECT(settings.sensor_forward == forward && settings.sensor_left == left);
   sweeps_drop_Builder(&builder);
@@ -61,8 +59,8 @@ static Robot robot;
 static int check_swallowed_beams(const sweeps_Sweep *sweep) {
   Pose end = robot_sensor_at(&robot, sweep->end_time);
   double facing = end.heading - robot.build.sensor_heading * M_PI / 18000;
-  double center_x = end.x - mount_forward * cos(facing) + mount_left * sin(facing);
-  double center_y = end.y - mount_forward * sin(facing) - mount_left * cos(facing);
+  double center_x = end.x - sensor_mount.forward * cos(facing) + sensor_mount.left * sin(facing);
+  double center_y = end.y - sensor_mount.forward * sin(facing) - sensor_mount.left * cos(facing);
 
   int hits = 0;
   for (size_t i = 0; i < sweep->readings.size; i++) {
