@@ -1,8 +1,11 @@
 # Spinning Rangefinder Sweep Builder
-A library for a robot's C control program. You push in the bytes from a spinning laser sensor, and
-timed wheel positions. You get back a sweep for each revolution, with every point moved to where it
-would appear from the sweep's final position, and the blind sectors marked. So straight walls stay
-straight while the robot turns. You can ask a sweep how far the way is clear in any direction.
+A spinning laser sensor takes a while to go round, so walls look bent when its robot turns. This library
+straightens them. Your C control program pushes in the sensor's bytes and timed wheel counts. It gets back
+a sweep for each revolution, with every point moved to where it would appear from the sweep's final
+position, and the blind sectors marked. You can ask a sweep how far the way is clear.
+
+Lengths are in millimeters, times in microseconds, and angles in hundredths of a degree counterclockwise.
+x is toward the sensor's zero mark, and y is to its left.
 
 ## Build it and run the demo
 ```sh
@@ -10,10 +13,9 @@ stet release sweeps.stet --lib c -o out
 cc -O2 -iquote out hosts/c/demo.c hosts/c/robot.c out/libsweeps.a -pthread -lm -o out/demo
 out/demo out/sweep.svg
 ```
-A simulated robot drives a tight curve past a black post. Its sensor has its own clock, whose offset
-takes half a second to confirm, and it loses its wheel data near the end. Each line says how far
-it's clear within 15° of straight ahead. The SVG shows the first corrected sweep before and after
-correction.
+A simulated robot drives a tight curve past a black post. Its sensor's clock takes half a second to match
+with the wheels', and it loses its wheel data near the end. Each line is a sweep, and the SVG shows one
+before and after correction.
 ```
    ? ms  clock unknown  503 points  walls off by 633 mm  ahead: 2845 mm  blind: 115.7-120.0
    ? ms  clock unknown  503 points  walls off by 652 mm  ahead: 2856 mm  blind: 105.8-109.3
@@ -27,7 +29,9 @@ correction.
 1011 ms  uncorrected    486 points  walls off by 503 mm  ahead: unknown  blind: 0.0-0.4 13.2-18.2 349.1-360.0
 ```
 
-## Use it
+## Use it on your robot
+Copy this into your program, and compile that as you did the demo. Call `start` once, pass on whatever
+the two ports deliver, and call `each_loop` each time round your loop.
 ```c
 #include <math.h>
 #include <stdio.h>
@@ -130,102 +134,90 @@ void each_loop(int64_t micros) {
   sweeps_drop_SweepList(&ready);
 }
 ```
-- **The example drives only while its newest sweep is corrected, is clear for over 400 mm ahead, and had
-  its first reading within the last 300 ms.** Otherwise it stops, even if no sweep comes, so you need no
-  timeout. Keep all three tests in your own code. A sweep can come out long after its readings, as when
-  the sensor dies or jams, and an uncorrected one can overstate the room by over a meter in a hard turn.
-- **For a slower sensor, set `MAX_AGE` to three revolutions,** such as 600 ms at 5 a second. Just before
-  the next sweep comes, the newest is two revolutions old, plus the time that a packet and a wheel sample
-  take to be sent and pushed. With any less than that, the robot stops once in each revolution. With more,
-  it drives for longer on old readings. So slow down, or raise the 400 mm, until that's more than the robot
-  covers in `MAX_AGE`, plus its braking distance and how far it sticks out ahead of the sensor.
-- **Units** are millimeters, microseconds, and hundredths of a degree counterclockwise. x is toward
-  the sensor's zero mark, and y is to its left.
-- **`sweeps_Sweep_clearance` takes a direction and a spread,** which may be any numbers. The range is
-  every direction that's at most the spread to either side, edges included. The answer is `clear_to`,
-  with the distance from the sensor to the range's nearest point, or `unknown` if the range has no
-  point **or any blind direction**. Test `kind` first, since an unknown answer holds no distance. Straight
-  ahead is `-sensor_heading`, and behind is 18000 more. An uncorrected sweep answers from its points as
-  they are, and an old one as if it were new.
-- **If the sensor has its own clock,** say so, and push its bytes with their arrival times. Each sweep
-  then gets an offset to your clock, from the packets that were least late. Until that's confirmed,
-  which takes half a window, sweeps are uncorrected with the reason `clock_unknown`. So is one with a
-  packet that has no arrival time. A sweep's readings, start and end keep the sensor's times.
-  NOTES.md has the exact rules.
-- **Otherwise wheel times have to be on the same clock as the times in the packets.** The offset is
-  then always 0, and you can use `sweeps_Builder_push_bytes`, which takes no time.
-- **A time that goes back is taken as a restart of that clock.** The sweep that's under way ends there.
-  With a shared clock, those that begin in the next `max_lag` or so may be uncorrected. Otherwise
-  correction resumes half a window after the sensor restarts, or up to `max_lag` later if your clock does.
-- **Take the sweeps regularly.** None is ever dropped, and one of 500 readings holds about 55 KB.
-- **Call `sweeps_Builder_flush` when the sensor stops or goes quiet,** to get the last readings. The
-  library has no clock of its own. `sweeps_drop_Builder` frees the builder.
-- **A setting that's out of range aborts the program,** unless you call through `sweeps_TRY` as the
-  demo does. Use a builder from one thread at a time.
-- `sweeps_Builder_line_counts` counts good packets, bad packets and skipped bytes.
+**The example drives only while its newest sweep is corrected, is clear for over 400 mm ahead, and had its
+first reading within the last 300 ms.** Otherwise it stops, even if no sweep comes. Keep all three tests in
+your own code. A sweep can come out long after its readings, as when the sensor dies or jams, and an
+uncorrected one can overstate the room by over a meter in a hard turn.
 
-out/sweeps.h describes every field. These settings have defaults:
+## What every robot has to set or check
+1. **Measure the wheels and the mount.** The robot needs a left and a right driven wheel, on a flat floor,
+   with no slip. Its center is taken to be midway between them.
+2. **Push wheel counts that are 32 bits wide.** They may wrap, but you have to widen a narrower counter.
+   Its wrap can pass for a real turn, and bend a sweep that's labeled corrected.
+3. **Check that the encoders are fine enough.** A count can be a tick off, even when parked, and that also
+   bends sweeps that are labeled corrected.
+
+       worst error = tick + 2 × tick × distance ÷ wheel spacing
+
+   The distance is the wall's, plus the sensor's from the center, plus how far the faster wheel rolls in a
+   sweep. At 2,000 mm, the example's wheels give 0.85 mm. With 20-slot discs (10.2 mm a tick) and wheels
+   130 mm apart it's 324 mm, which can be far worse than no correction.
+4. **Set `min_range` to no more than the distance from the sensor to the robot's nearest edge.** A black
+   obstacle that's nearer than `min_range` can look open, so the default isn't safe for every robot. The
+   example works it out for a round one. If the sensor is on the edge or past it, use 0.000001.
+5. **Mount the sensor with its zero mark to one side,** and set `sensor_heading`. Turning against the
+   sensor's spin leaves a gap at the mark, which is blind once it's wider than `max_angle_gap`, or sooner if
+   the sensor is off center. The example's mark points forward, so ahead is unknown from a right turn of
+   about 14° a second.
+6. **Say which clock stamps the packets.** If the sensor has its own, set `sensor_has_own_clock` and
+   `fixed_delay`, and push its bytes with their arrival times. If you read the port on a timer, set
+   `clock_tolerance` to at least the time between packets, or many sweeps will be uncorrected. If the
+   sensor shares the wheels' clock, you can use `sweeps_Builder_push_bytes`, which takes no time. Either
+   way, your clock must never be stepped forward.
+7. **Set `MAX_AGE` to three revolutions,** such as 600 ms at 5 a second. The newest sweep gets to be two
+   revolutions old, plus the time to send a packet and a wheel sample, and with less than that the robot
+   stops once in each revolution. Then slow down, or raise `MIN_ROOM`, until that's more than the robot
+   covers in `MAX_AGE`, plus its braking distance and how far it sticks out ahead of the sensor.
+8. **Take the sweeps regularly.** None is ever dropped, and one of 500 readings holds about 55 KB. The
+   library has no clock, so call `sweeps_Builder_flush` to get the last readings when the sensor goes quiet.
+   Use a builder from one thread at a time, and free it with `sweeps_drop_Builder`.
+
+## What a sweep tells you
+- **`sweeps_Sweep_clearance` takes a direction and a spread,** which may be any numbers. Its range is every
+  direction that's at most the spread to either side, edges included. The answer is `clear_to`, with the
+  distance from the sensor to the range's nearest point, or `unknown` if the range has no point or any blind
+  direction. Test `kind` first, since an unknown answer holds no distance. Straight ahead is
+  `-sensor_heading`. An uncorrected sweep answers from its points as they are, and an old one as if it were new.
+- **`sweeps_Sweep_is_blind` says whether nothing is known in one direction,** as where an echo was missing or
+  a packet was lost. Never treat such a direction as open.
+- **Its times are the sensor's.** Add `clock_offset` to put them on your clock. With a shared clock that's 0.
+  Otherwise it comes from the least late packets, and takes half of `clock_window` to confirm.
+
+An uncorrected sweep's `correction.uncorrected` has one of these reasons, each named `sweeps_Uncovered_…`.
+
+| Reason | Meaning |
+|-|-|
+| `clock_unknown` | Its offset isn't confirmed, or one of its packets had no arrival time. This comes before the others. |
+| `wheels_start_late` | There's no wheel sample at or before its first reading. |
+| `wheels_end_early` | There's no wheel sample at or after its last reading. |
+| `wheel_gap` | Two samples are more than `max_wheel_gap` apart. |
+| `wheel_jump` | A count changed faster than `max_wheel_speed` allows. |
+
+`sweeps_Builder_line_counts` counts good packets, bad packets and skipped bytes. out/sweeps.h describes
+every field, and NOTES.md has the finer rules.
+
+## Settings
+A time can be up to a minute. **A setting that's out of range aborts the program,** unless you call through
+`sweeps_TRY` as the demo does.
 
 | Setting | Default | Meaning |
 |-|-|-|
-| `sensor_forward`, `sensor_left`, `sensor_heading` | 0 | How the sensor is mounted, from midway between the wheels |
-| `max_sweep_time` | 1 s | A sweep ends after this long, even if the sensor has stalled |
-| `max_lag` | 250 ms | How long a sweep waits for its wheel data, and how far ahead that may be pushed |
-| `max_wheel_gap` | 100 ms | Wheel samples further apart than this don't cover the time between them |
-| `max_wheel_speed` | 5000 mm/s | A count that changes faster was reset or misread, and covers nothing |
-| `max_angle_gap` | 3° | A wider gap between beams or echoes is blind. Keep it over twice the sensor's step |
-| `min_range` | 200 mm | Blind sectors allow for obstacles from this distance out, measured from the sensor. More makes them narrower, but a nearer obstacle can look open. The limits below say how to choose it |
-| `sensor_has_own_clock` | false | Whether the packets' times are on another clock than the wheels'. If not, arrival times and the next three are ignored |
-| `fixed_delay` | 0 | The least time from a packet's last reading to its arrival. It counts toward `max_lag`, so keep it well under that |
-| `clock_tolerance` | 2 ms | How much later than the least late packet another can be, and still agree with it |
-| `clock_window` | 1 s | How long before a sweep's last packet an earlier one still counts. Those that agree have to span half of it |
+| `sensor_forward`, `sensor_left`, `sensor_heading` | 0 | These say how the sensor is mounted. |
+| `max_sweep_time` | 1 s | A sweep ends after this long, even if the sensor has stalled. |
+| `max_lag` | 250 ms | Wheel data may be pushed this far behind the sensor's, or ahead of it. |
+| `max_wheel_gap` | 100 ms | Samples that are further apart don't cover the time between them. |
+| `max_wheel_speed` | 5000 mm/s | A count that changes faster was reset or misread. |
+| `max_angle_gap` | 3° | A wider gap between beams or echoes is blind. Keep it over twice the sensor's step. |
+| `min_range` | 200 mm | Blind sectors allow for obstacles from this far out. More makes them narrower. |
+| `sensor_has_own_clock` | false | If this is false, arrival times and the next three are ignored. |
+| `fixed_delay` | 0 | No packet arrives sooner after its last reading. It counts toward `max_lag`, so keep it well under that. |
+| `clock_tolerance` | 2 ms | A packet can be this much later than the least late one, and still agree with it. |
+| `clock_window` | 1 s | Packets count toward an offset for this long. Those that agree have to span half of it. |
 
-A setting that's a time can be up to a minute.
-
-An hour of data at 5,000 readings a second took the library under 5 seconds on a server, in 2 MB. With
-the sensor's own clock it takes about a sixth longer, or four times as long with a window of a minute.
-Asking a sweep of 500 points how far the way is clear takes about 2 microseconds.
-
-## Limits
-- The robot has a left and a right driven wheel, on a flat floor, with no slip.
-- **Coarse encoders bend straight walls, in sweeps that are labeled corrected.** A count can be up to a
-  tick from where its wheel really is, even when parked, and that looks like a turn. In millimeters,
-
-      worst error = tick + 2 × tick × distance ÷ wheel spacing
-
-  For the distance, take the wall's, plus the sensor's from midway between the wheels, plus how far the
-  faster wheel rolls in a sweep. With 20-slot discs (10.2 mm a tick) and wheels 130 mm apart, a distance of
-  2,000 mm gives 324 mm, which can be far worse than no correction. The example's wheels give 0.85 mm.
-- **Set `min_range` to no more than the distance from the sensor to the robot's nearest edge.** A black
-  obstacle that's nearer to the sensor than `min_range` can look open, so the default isn't safe for every
-  robot. For a round one, take its radius less the sensor's distance from its center. A radius of 200 mm
-  with the sensor 150 mm forward gives 50. If the sensor is on the edge or past it, use 0.000001, the least
-  that's allowed. The example does this for a round robot whose center is midway between its wheels.
-- A robot that turns against its sensor's spin leaves directions by the zero mark with no beam. From
-  about `max_angle_gap` in a sweep they're blind, so a range across the mark is unknown. To drive through
-  such turns, mount the sensor with its mark to one side, and set `sensor_heading`.
-- An angle that steps back across zero gives an extra short sweep that's almost all blind. No reading
-  is lost.
-- **A delay beyond `fixed_delay` that every packet shares can't be detected.** Readings then count as
-  taken that much too late, so their sweeps look newer than they are, and are still labeled corrected.
-  A `fixed_delay` that's too long has the opposite effect.
-- **Drift within a window can't be detected.** A sweep has one offset, which may come from a packet
-  that's a window old. At 100 parts in a million, that's 0.1 ms with the default window.
-- **A sensor whose clock pauses, and then goes on from where it stopped, looks like a stalled port.** For
-  up to half a window after the pause began, sweeps are still corrected with the old offset. Their readings
-  from after the pause count as taken too early by its length, so they get the wrong motion. Sweeps are
-  then "clock unknown" until the packets from before the pause are a window old. At 10 revolutions a second,
-  a pause of 300 ms can give two wrong sweeps labeled corrected, and then five unknown. The wrong ones never
-  look newer than they are, but after a shorter pause the example can still drive on them. If you know of a
-  pause, start a new builder.
-- Stamp arrivals and wheels with a clock that's never stepped forward. A step looks like a stalled
-  port, so the old offset stays in use for up to half a window.
-- With a shared clock, an offset between the two streams can't be told from lag. If it's under
-  `max_sweep_time` plus `max_lag`, sweeps are corrected with the wrong motion.
-- A restart of the wheels' clock can't be seen until a time goes back, so a sweep can be corrected
-  across one if a stream stays silent until the new clock has passed its last time. A control program
-  that knows of a restart should flush, take the sweeps and start a new builder. The example does that
-  when its time is less than in the loop before. It can't see a step back that's shorter than a loop.
+## Speed and memory
+On a server, an hour of data at 5,000 readings a second took under 7 seconds, in 2 MB. With the sensor's own
+clock it takes about a sixth longer, or four times as long with a window of a minute. A clearance takes about
+2 microseconds. Running out of memory aborts the program.
 
 ## The packet
 A packet is 52 bytes, and its numbers are little-endian. hosts/c/robot.c writes one.
@@ -240,92 +232,79 @@ A packet is 52 bytes, and its numbers are little-endian. hosts/c/robot.c writes 
 | 16 | 32 | 16 distances, at evenly spaced angles. 0 and FFFF mean that no echo came back |
 | 48 | 4 | The CRC-32 (as in zlib) of the 48 bytes before it |
 
+## Rarer limits
+- **A time that goes back is taken as a restart of that clock,** and ends the sweep that's under way. With a
+  shared clock, sweeps may then be uncorrected for `max_lag` or so. Otherwise correction resumes half a
+  window after the sensor restarts, or up to `max_lag` later than that if your clock does.
+- **A restart can't be seen if a stream is silent until the new clock passes its last time,** so a sweep can
+  be corrected across it. If you know of one, flush, take the sweeps and start a new builder. The example
+  does, but can't see a step back that's shorter than a loop.
+- **With a shared clock, an offset between the two streams looks like lag.** If it's under `max_sweep_time`
+  plus `max_lag`, sweeps are corrected with the wrong motion.
+- **An angle that steps back across zero gives an extra short sweep** that's almost all blind. No reading is lost.
+
+The rest only apply if the sensor has its own clock.
+- **A delay beyond `fixed_delay` that every packet shares can't be detected.** Readings count as taken that
+  much too late, so sweeps look newer than they are, and are still labeled corrected. A `fixed_delay` that's
+  too long has the opposite effect.
+- **Drift within a window can't be detected,** since a sweep's one offset may come from a packet that's a
+  window old. At 100 parts in a million, that's 0.1 ms by default.
+- **With enough drift, no sweep is ever corrected.** The clocks have to stay within `clock_tolerance` of each
+  other for half a window. With the defaults, 0.3% is followed, and 0.5% leaves every sweep `clock_unknown`.
+  Raise the tolerance or shorten the window.
+- **A step forward of your clock looks like a stalled port,** so the old offset stays in use for up to half a
+  window.
+- **So does a sensor's clock that pauses and then goes on.** For up to half a window from the pause's start,
+  sweeps are corrected with the old offset, and so with the wrong motion. They're then `clock_unknown` until
+  the packets from before are a window old. At 10 revolutions a second, a pause of 300 ms can give two wrong
+  sweeps and five unknown. The wrong ones never look newer than they are, but after a shorter pause the example
+  can drive on them. If you know of a pause, start a new builder.
+
 ## What's proved
-These rules are about the data that you push. They can't show that its times and counts are true, so the
-limits above still apply. They hold with either clock. If the sensor has its own, "the sensor's stream" is
-timed by its arrival times, and a reading counts as taken at its own time plus the offset.
-
-**Packets and readings**
-- A packet is accepted exactly when it fits that table, and each reading gets the time, angle and
-  distance that the table gives it. The same packets are found however the bytes are split.
-- A good packet is found whatever damage is around it, unless the bytes before it and a part of it
-  happen to make a valid packet, checksum and all.
-- Every reading of those packets is handed over in exactly one sweep, unchanged and in order, or is
-  still held, whatever the arrival times are. After a flush, all that are held are ready to take.
-- A sweep's first and last readings are at most `max_sweep_time` apart.
-- The oldest finished revolution waits for the wheels only if it has an offset, and only until the
-  sensor's stream has gone more than `max_lag` past its end.
-
-None of this says that a sweep is recent. If the sensor goes quiet, its last sweep can come out much later.
-
-**Offsets**
-- A sweep is labeled corrected only if it has an offset. With a shared clock that's always 0.
-- If the sensor has its own clock, a sweep has an offset only if each of its readings came with an
-  arrival time. The offset puts none of them later than its packet's arrival, less the fixed delay.
-- That offset is the one that makes some packet exactly on time. It's confirmed by two packets, read at
-  least half a window apart, that it makes neither early nor more than `clock_tolerance` late.
-- Your clock didn't go back between those packets and the sweep. That they're recent, and from after the
-  sensor's last restart, is only tested.
-- An arrival time is reported exactly when it's out of range and the sensor has its own clock.
-
-**Labels**
-- A sweep is labeled corrected only if wheel samples that you pushed, one after another, span it from
-  its first reading to its last. No two neighbors are more than `max_wheel_gap` apart, and between
-  them neither count changes by more than `max_wheel_speed` allows, plus a tick.
-- Neither stream's time went back between those samples and the sweep's readings, in the order that
-  they were pushed.
-- Once one stream's time has gone back, what the other sends has no part in a corrected sweep, until
-  the first has run on by more than `max_lag`.
-- A wheel sample is refused exactly when its time is out of range or the same as the last one.
-
-**Points and blind sectors**
-- Each reading with an echo has exactly one point, in order. A missing echo never becomes a distance
-  or a point.
-- In any sweep, a direction is blind unless there's a point within `max_angle_gap` of it.
-- In an uncorrected sweep, each point has its reading's own distance and angle, and each missing
-  echo's angle is blind.
-- In a corrected sweep, each reading is placed from where the wheel samples put the sensor at its time.
-  An echo gives a point there. A missing echo's beam is blind wherever it's at least `min_range` from the
-  sensor's final position. It's proved that the code follows the formulas for this, which are in
-  src/placement.stet and src/motion.stet. That they're the right geometry is only tested.
-
-**How far the way is clear**
-- A distance is that of a point in the range, and no point in the range is nearer.
-- The answer is unknown exactly when the range has no point, or has a blind direction.
-- No direction or spread can crash the call, and asking doesn't change the sweep.
-
-These are about the sweep's points and blind sectors, and don't prove that the way is empty. Something thin
-can stand between two beams. In a corrected sweep, a black obstacle that's nearer to the sensor than
-`min_range` can be in a range that's called clear.
-
-No index is out of range and no integer overflows, short of counting 2^56 packets or bytes.
+`stet prove` shows that these hold for all data, with either clock. It can't show that your times and counts
+are true, so the limits above still apply. out/sweeps.h has the claims themselves.
+- **Packets are read as the table above says,** however the bytes are split. Damage costs no good packet,
+  unless the bytes before one and a part of it happen to make a valid packet, checksum and all.
+- **Every reading is handed over in exactly one sweep,** unchanged and in order, or is still held. A flush
+  makes them all ready. A sweep lasts at most `max_sweep_time`. The oldest finished one waits for the wheels
+  only if it has an offset, and only until the sensor's stream is more than `max_lag` past its end. It can
+  still be old, if the sensor went quiet.
+- **A sweep is labeled corrected only if it has an offset, and your wheel samples span it** with no gap, jump
+  or visible restart. After one stream's time goes back, nothing that the other sends is used for correction
+  until the first has run on by more than `max_lag`.
+- **An offset is 0 with a shared clock.** Otherwise it puts no reading later than its packet's arrival, less the
+  fixed delay. It makes one packet exactly on time, and two agree with it that are at least half a window
+  apart. Your clock didn't go back between those and the sweep.
+- **Each echo has exactly one point, and a missing echo has none.** A direction is blind unless there's a point
+  within `max_angle_gap` of it. In an uncorrected sweep, the points are as reported, and each missing echo's
+  angle is blind. In a corrected one, the points are moved and each missing echo's beam is blind from
+  `min_range` out, by the formulas in src/placement.stet and src/motion.stet. That those are the right
+  geometry is only tested.
+- **A clearance is the distance of the nearest point in its range.** It's unknown exactly when the range has no
+  point or has a blind direction, and asking changes nothing and can't crash. Something thin can still stand
+  between two beams, and something black can be nearer than `min_range`.
+- **A wheel sample is refused exactly when its time is negative, over 2^62 or the same as the last.** An
+  arrival time is reported exactly when it's negative or over 2^62, and the sensor has its own clock.
+- **No index is out of range and no integer overflows,** short of counting 2^56 packets or bytes. That a
+  computed bearing fits in an integer is checked on every call, and tested with the fastest turn that the
+  settings allow.
 
 ## What's only tested
-- When the example drives. hosts/c/driving_tests.c runs it as it's printed above, while ports go silent or
-  stall, the sensor jams or pauses, and the control program's clock goes back.
-- That the advice on `min_range` leaves nothing black outside the robot looking open
-  (hosts/c/mounting_tests.c).
-- The geometry: that corrected points land on the walls, and that what swallowed a beam, or what lost
-  readings would have shown, is in a blind sector. hosts/c/tests.c drives 2,000 simulated robots with
-  different mounts, speeds and turns, and one for an hour. With ticks of 0.05 mm, every corrected point has
-  to be within 3 mm of a wall, and a black post has to be in a blind sector. No real sensor has been tried.
-- The worst error from coarse encoders, on 5,000 simulated robots (hosts/c/tests.c), and what a paused
-  clock does (tests/limits.tests).
-- That the wait after a restart is enough to keep the two clocks apart, and that correction then
-  resumes. tests/restarts.tests generates lags, silences and several restarts in a row. Some restarts
-  can't be seen at all, as the limits above say.
-- Which packets count for a sweep, also after the sensor restarts, that the offset comes from the least
-  late of them, and that a sweep does get its offset when they confirm it. tests/offsets.tests compares each
-  offset with a slow model, and hosts/c/tests.c follows a drifting clock for an hour in steady memory.
-- That with a shared clock, arrival times and their settings change no answer (tests/offsets.tests).
-- Where one revolution ends and the next begins.
-- That a sweep waits for its wheel data, that the builder keeps that data for long enough, and so
-  that a sweep with good data does get corrected (tests/coverage.tests). Also the reason that an
-  uncorrected sweep gives.
-- The exact counts of bad packets and skipped bytes.
-- That blind sectors are in order, and that nothing is blind without cause, at any speed
-  (tests/blindness.tests).
-- That each setting takes effect, beyond what's proved above (tests/settings.tests).
+`stet test --scripts` runs the tests. No real sensor has been tried.
+- The example is run as it's printed, while ports go silent or stall, the sensor jams or pauses, and your clock
+  goes back. Its `min_range` is tried on 5,000 mounts.
+- The geometry is tested on 2,000 simulated robots, and on one for an hour. With ticks of 0.05 mm, every
+  corrected point has to be within 3 mm of a wall, and a black post has to be in a blind sector. The worst error
+  from coarse encoders is checked on 5,000 more.
+- Tests check that blind sectors are in order, that they hide what lost readings would have shown, and that
+  nothing is blind without cause, at any speed.
+- Tests check where revolutions end, that a sweep waits for good wheel data and does get corrected, and which
+  reason it gives otherwise.
+- Generated restarts check that the wait after one keeps the two clocks apart, and that correction resumes.
+- Offsets are compared with a slow model. That checks that they come from the least late packet, that only recent
+  packets from after the sensor's last restart count, and that a sweep does get an offset that they confirm.
+  A drifting clock is followed for an hour in steady memory.
+- Tests also cover a paused clock, the counts of bad packets and skipped bytes, that each setting takes effect,
+  and that arrival times change nothing with a shared clock.
 
-That a computed bearing fits in an integer is checked on every call. The settings' ranges leave it
-room, and a test tries the fastest turn that they allow. Running out of memory aborts the program.
+To change the library, start with AGENTS.md.

@@ -18,4 +18,7 @@ test "$(grep -c ' uncorrected ' dist/demo.txt)" = 3
 test "$(grep -c ' ahead: [0-9]* mm ' dist/demo.txt)" = 9
 grep -q '^ 507 ms .* ahead: 1702 mm ' dist/demo.txt
 grep -q '^1011 ms .* ahead: unknown ' dist/demo.txt
+
+# The README shows what the demo prints.
+grep ' points  walls off by ' README.md | diff - dist/demo.txt
 grep -q '</svg>' dist/demo.svg
