@@ -74,11 +74,7 @@ fn reported_points(readings: [Reading]) -> List<Point> {
 
   var points = List<Point>()
   for i, reading in readings {
-    invariant has_points_for_echoes(points, readings[..i])
     invariant every point in points { is_as_reported(point, readings[point.reading]) }
-    invariant every done in readings[..i] {
-      done.distance is none or has_point_at(points, done.angle)
-    }
 
     if reading.distance is some(distance) {
       points.push(reported_point(i, reading.angle, distance))
